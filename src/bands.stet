@@ -1,0 +1,50 @@
+// The contest's bands, modes and period.
+
+pub const contest_hours = 48
+pub const contest_minutes = contest_hours * 60
+
+// Minutes since 0000 UTC on Saturday.
+pub type Minute = Int where 0 <= it < contest_minutes
+
+pub table Band | label: Str {
+  m160         | "160m"
+  m80          | "80m"
+  m40          | "40m"
+  m20          | "20m"
+  m15          | "15m"
+  m10          | "10m"
+}
+
+pub table Mode | code: Str | signal_report: Str {
+  cw           | "CW"      | "599"
+  phone        | "PH"      | "59"
+}
+
+pub data Channel { band: Band, mode: Mode }
+
+// The lowest and highest frequencies that a contest uses in Europe, in kilohertz.
+table segment(band: Band, mode: Mode) -> (Int, Int) {
+  :m160 | :cw    => (1810, 1838)
+  :m160 | :phone => (1843, 1950)
+  :m80  | :cw    => (3510, 3560)
+  :m80  | :phone => (3700, 3775)
+  :m40  | :cw    => (7001, 7040)
+  :m40  | :phone => (7130, 7197)
+  :m20  | :cw    => (14001, 14060)
+  :m20  | :phone => (14125, 14300)
+  :m15  | :cw    => (21001, 21070)
+  :m15  | :phone => (21155, 21440)
+  :m10  | :cw    => (28001, 28070)
+  :m10  | :phone => (28320, 28700)
+}
+
+// A position on the dial, in thousandths of the way across a channel's frequencies.
+pub type Dial = Int where 0 <= it <= 1000
+
+pub fn Channel.kilohertz(self, dial: Dial) -> Int {
+  (low, high) = segment(@band, @mode)
+  low + (high - low) * dial / 1000
+}
+
+expect Channel { band: :m20, mode: :cw }.kilohertz(0) == 14001
+expect Channel { band: :m20, mode: :phone }.kilohertz(1000) == 14300
