@@ -1,0 +1,90 @@
+// The stations that enter the contest.
+import random
+
+// How much a station operates, from a casual entry to a big gun.
+pub type Activity = Int where 1 <= it <= 10
+
+// Seconds by which a station's clock is fast. Keeping it under a minute is what keeps the two logs
+// of a contact within one minute of each other.
+pub type ClockError = Int where 0 <= it < 60
+
+pub data Station { call: Text, activity: Activity, clock_error: ClockError }
+
+// A call is a prefix, one of the digits that the prefix is issued with, and some letters.
+data Prefix { letters: Str, digits: Str, share: F64 = 1.0 }
+
+const prefixes = [
+  Prefix { letters: "DL", digits: "0123456789", share: 5.0 },
+  Prefix { letters: "DK", digits: "0123456789", share: 2.0 },
+  Prefix { letters: "G", digits: "034", share: 2.0 },
+  Prefix { letters: "M", digits: "0157" },
+  Prefix { letters: "GM", digits: "034" },
+  Prefix { letters: "EI", digits: "23456789" },
+  Prefix { letters: "F", digits: "14568", share: 2.0 },
+  Prefix { letters: "EA", digits: "123457", share: 3.0 },
+  Prefix { letters: "CT", digits: "127" },
+  Prefix { letters: "I", digits: "012345678" },
+  Prefix { letters: "IK", digits: "012345678", share: 2.0 },
+  Prefix { letters: "ON", digits: "4567" },
+  Prefix { letters: "PA", digits: "012357", share: 2.0 },
+  Prefix { letters: "HB", digits: "9" },
+  Prefix { letters: "OE", digits: "123456789" },
+  Prefix { letters: "OK", digits: "12", share: 2.0 },
+  Prefix { letters: "OM", digits: "2345678" },
+  Prefix { letters: "SP", digits: "123456789", share: 3.0 },
+  Prefix { letters: "HA", digits: "0135678" },
+  Prefix { letters: "9A", digits: "12345" },
+  Prefix { letters: "YU", digits: "157" },
+  Prefix { letters: "YO", digits: "23456789" },
+  Prefix { letters: "LZ", digits: "1235" },
+  Prefix { letters: "SV", digits: "1238" },
+  Prefix { letters: "OZ", digits: "1245678" },
+  Prefix { letters: "LA", digits: "123456789" },
+  Prefix { letters: "SM", digits: "0234567" },
+  Prefix { letters: "OH", digits: "12345678", share: 2.0 },
+  Prefix { letters: "ES", digits: "1234567" },
+  Prefix { letters: "LY", digits: "2345" },
+  Prefix { letters: "UR", digits: "3457", share: 2.0 },
+  Prefix { letters: "UA", digits: "1346", share: 2.0 },
+]
+
+const alphabet = "ABCDEFGHIJKLMNOPQRSTUVWXYZ"
+
+// Returns the stations in order of their calls, which are all different.
+pub fn enter(count: Size, take rng: random.Rng) -> List<Station> {
+  var calls = Set<Text>(), stations = List<Station>()
+  for _ in 0..count {
+    call = unused_call(calls, edit rng)
+    calls.add(call)
+    stations.push(Station { call, activity: draw_activity(edit rng), clock_error: rng.below(60) })
+  }
+
+  stations.sort_by(station => station.call[..])
+  stations
+}
+
+fn unused_call(taken: Set<Text>, edit rng: random.Rng) -> Text {
+  claim not taken.has(result)
+
+  // Calls get longer if the short ones keep clashing, so there's one for any number of stations.
+  var clashes = 0
+  loop {
+    usual_letters = if rng.chance(0.35) { 2 } else { 3 }
+    call = draw_call(usual_letters + clashes / 8, edit rng)
+    if not taken.has(call) { return call }
+    clashes += 1
+  }
+}
+
+fn draw_call(letter_count: Int, edit rng: random.Rng) -> Text {
+  at = rng.weighted(prefixes.map(prefix => prefix.share)) else panic("the shares are positive")
+  prefix = prefixes[at]
+  var call = "{prefix.letters}{draw_char(prefix.digits, edit rng)}"
+  for _ in 0..letter_count { call.push_char(draw_char(alphabet, edit rng)) }
+  call
+}
+
+fn draw_char(choices: Str, edit rng: random.Rng) -> Char { Char(choices[rng.below(choices.size)]) }
+
+// The lower of two draws, since most entries are casual.
+fn draw_activity(edit rng: random.Rng) -> Activity { min(rng.between(1, 10), rng.between(1, 10)) }
