@@ -10,6 +10,8 @@ pub type ClockError = Int where 0 <= it < 60
 
 pub data Station { call: Text, activity: Activity, clock_error: ClockError }
 
+pub fn pair_count(station_count: Size) -> i128 { i128(station_count) * (station_count - 1) / 2 }
+
 // A call is a prefix, one of the digits that the prefix is issued with, and some letters.
 data Prefix { letters: Str, digits: Str, share: F64 = 1.0 }
 

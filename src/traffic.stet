@@ -2,6 +2,7 @@
 import random
 import ./bands { Band, Mode, contest_minutes }
 import ./openings { Openings }
+import ./stations { pair_count }
 
 // The contest's last minute is left quiet, so that a fast clock never logs a contact after the end.
 const active_minutes = contest_minutes - 1
@@ -15,10 +16,7 @@ pub data Slot { second: Second, band: Band }
 pub data BandFull { band: Band }
 
 // Two stations can work each other once in each mode on a band.
-pub fn room_on_a_band(station_count: Size) -> i128 {
-  pairs = i128(station_count) * (station_count - 1) / 2
-  pairs * Mode.all.size
-}
+pub fn room_on_a_band(station_count: Size) -> i128 { pair_count(station_count) * Mode.all.size }
 
 // Returns the slots in order of time. Each falls on a band and minute with a chance that's
 // proportional to the opening there, and `room` is how many one band can hold.

@@ -1,0 +1,39 @@
+import ./stations as entries
+import ./traffic
+
+fn sample(station_count: Size, contact_count: Size, seed: Int) -> List<Contact> {
+  openings = Openings.new(random.stream(seed, 0))
+  room = traffic.room_on_a_band(station_count)
+  slots = traffic.draw(openings, contact_count, room, random.stream(seed, 1))
+  arrange(entries.enter(station_count, random.stream(seed, 2)), openings, slots, random.new(seed))
+}
+
+fn contacts_of(id: Size, contacts: [Contact]) -> List<Contact> {
+  contacts.filter(contact => contact.runner == id or contact.caller == id)
+}
+
+test "a band can be filled to the last pair in each mode" {
+  (station_count, room) = each((2, 2), (3, 6), (12, 132))
+  stations = entries.enter(station_count, random.new(1))
+  slots = List.filled_by(room, i => Slot { second: i * 100, band: :m40 })
+  contacts = arrange(stations, Openings.new(random.new(1)), slots, random.new(1))
+  meetings = contacts.map(contact => meeting_of(contact.channel, contact.runner, contact.caller))
+  expect Set.of(meetings).size == room
+}
+
+test "a station usually stays on its channel from one contact to the next" {
+  contacts = sample(100, 9900, each(1, 2))
+  var moves = 0
+  for id in 0..100 {
+    moves += contacts_of(id, contacts).chunks_by(contact => contact.channel).size
+  }
+
+  expect moves < 2 * contacts.size / 4
+}
+
+test "some logs are much longer than others, and both modes are used" {
+  contacts = sample(100, 9900, each(1, 2))
+  sizes = List.filled_by(100, id => contacts_of(id, contacts).size).sorted()
+  expect sizes[0] > 0 and sizes[99] > 4 * sizes[0]
+  expect 5000 < contacts.count(contact => contact.channel.mode is :cw) < 6000
+}
