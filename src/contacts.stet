@@ -30,12 +30,7 @@ spec fn has_no_repeat(contacts: [Contact]) -> Bool {
 }
 
 // Makes a contact for each slot. The slots have to be in order of time, and to fit their bands.
-pub fn arrange(
-  stations: [Station],
-  openings: Openings,
-  slots: [Slot],
-  take rng: random.Rng,
-) -> List<Contact> {
+pub fn arrange(stations: [Station], openings: Openings, slots: [Slot], seed: u64) -> List<Contact> {
   // No two stations meet twice on the same band and mode.
   claim has_no_repeat(result)
 
@@ -46,7 +41,7 @@ pub fn arrange(
   }
 
   var contacts = List<Contact>(), met = Set<Meeting>(), used = Map<Channel, Int>()
-  var operators = Operators.new(stations.size), next_look = 0
+  var rng = random.new(seed), operators = Operators.new(stations.size), next_look = 0
   for slot in slots {
     invariant every made in contacts { met.has(meeting_of(made.channel, made.runner, made.caller)) }
     invariant has_no_repeat(contacts)

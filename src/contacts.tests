@@ -1,11 +1,11 @@
 import ./stations as entries
 import ./traffic
 
-fn sample(station_count: Size, contact_count: Size, seed: Int) -> List<Contact> {
-  openings = Openings.new(random.stream(seed, 0))
+fn sample(station_count: Size, contact_count: Size, seed: u64) -> List<Contact> {
+  openings = Openings.new(seed)
   room = traffic.room_on_a_band(station_count)
-  slots = traffic.draw(openings, contact_count, room, random.stream(seed, 1))
-  arrange(entries.enter(station_count, random.stream(seed, 2)), openings, slots, random.new(seed))
+  slots = traffic.draw(openings, contact_count, room, seed + 10)
+  arrange(entries.enter(station_count, seed + 20), openings, slots, seed + 30)
 }
 
 fn contacts_of(id: Size, contacts: [Contact]) -> List<Contact> {
@@ -14,9 +14,9 @@ fn contacts_of(id: Size, contacts: [Contact]) -> List<Contact> {
 
 test "a band can be filled to the last pair in each mode" {
   (station_count, room) = each((2, 2), (3, 6), (12, 132))
-  stations = entries.enter(station_count, random.new(1))
+  stations = entries.enter(station_count, 1)
   slots = List.filled_by(room, i => Slot { second: i * 100, band: :m40 })
-  contacts = arrange(stations, Openings.new(random.new(1)), slots, random.new(1))
+  contacts = arrange(stations, Openings.new(1), slots, 1)
   meetings = contacts.map(contact => meeting_of(contact.channel, contact.runner, contact.caller))
   expect Set.of(meetings).size == room
 }

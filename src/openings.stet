@@ -26,8 +26,8 @@ table habit(band: Band) -> Habit {
 
 pub type Openings { by_band: List<List<Strength>> }
 
-pub fn Openings.new(take rng: random.Rng) -> Openings {
-  var by_band = List<List<Strength>>()
+pub fn Openings.new(seed: u64) -> Openings {
+  var rng = random.new(seed), by_band = List<List<Strength>>()
   for band in Band.all {
     // Drift moves the times at which the band opens and closes, and fading varies it in between.
     drift = perlin.Noise { grid_spacing: 16.0, seed: rng.next(), octaves: 2 }

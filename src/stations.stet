@@ -53,8 +53,8 @@ const prefixes = [
 const alphabet = "ABCDEFGHIJKLMNOPQRSTUVWXYZ"
 
 // Returns the stations in order of their calls, which are all different.
-pub fn enter(count: Size, take rng: random.Rng) -> List<Station> {
-  var calls = Set<Text>(), stations = List<Station>()
+pub fn enter(count: Size, seed: u64) -> List<Station> {
+  var rng = random.new(seed), calls = Set<Text>(), stations = List<Station>()
   for _ in 0..count {
     call = unused_call(calls, edit rng)
     calls.add(call)

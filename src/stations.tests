@@ -5,12 +5,12 @@ fn looks_like_a_call(call: Str) -> Bool {
 }
 
 test "stations have ordinary calls, in order" (count: u8, seed: u64) {
-  calls = enter(count, random.new(seed)).map(station => station.call)
+  calls = enter(count, seed).map(station => station.call)
   expect calls.size == count
   expect calls.is_sorted()
   expect calls.all(call => looks_like_a_call(call))
 }
 
 test "no two stations share a call, even in a crowd" {
-  expect Set.of(enter(20_000, random.new(1)).map(station => station.call)).size == 20_000
+  expect Set.of(enter(20_000, 1).map(station => station.call)).size == 20_000
 }

@@ -20,7 +20,7 @@ pub fn room_on_a_band(station_count: Size) -> i128 { pair_count(station_count) *
 
 // Returns the slots in order of time. Each falls on a band and minute with a chance that's
 // proportional to the opening there, and `room` is how many one band can hold.
-pub fn draw(openings: Openings, count: Size, room: i128, take rng: random.Rng) -> List<Slot> {
+pub fn draw(openings: Openings, count: Size, room: i128, seed: u64) -> List<Slot> {
   // There's a cell for each minute of each band.
   var running_totals = List<Int>(), total = 0
   for band in Band.all {
@@ -30,7 +30,7 @@ pub fn draw(openings: Openings, count: Size, room: i128, take rng: random.Rng) -
     }
   }
 
-  var slots = List<Slot>(), used = List.filled(Band.all.size, 0)
+  var rng = random.new(seed), slots = List<Slot>(), used = List.filled(Band.all.size, 0)
   for _ in 0..count {
     ticket = rng.below(total)
     cell = running_totals.partition_point(running_total => running_total <= ticket)

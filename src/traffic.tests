@@ -1,16 +1,16 @@
 test "slots are in order of time, and never on a closed band" (seed: u64, count: u8) {
-  openings = Openings.new(random.new(seed))
-  slots = draw(openings, count, 255, random.stream(seed, 1))
+  openings = Openings.new(seed)
+  slots = draw(openings, count, 255, seed +% 1)
   expect slots.size == count
   expect slots.map(slot => slot.second).is_sorted()
   expect slots.all(slot => openings.strength(slot.band, slot.second / 60) > 0)
 }
 
 test "each band's hourly rate is its share of the openings, give or take chance" {
-  seed = each(1, 2, 3)
-  openings = Openings.new(random.new(seed))
+  seed: u64 = each(1, 2, 3)
+  openings = Openings.new(seed)
   var counts = Map<(Band, Int), Int>(), strengths = Map<(Band, Int), Int>()
-  for slot in draw(openings, 100_000, 100_000, random.stream(seed, 1)) {
+  for slot in draw(openings, 100_000, 100_000, seed +% 1) {
     counts.increment((slot.band, slot.second / 3600))
   }
 
@@ -29,11 +29,11 @@ test "each band's hourly rate is its share of the openings, give or take chance"
 }
 
 test "a band takes as many contacts as it has room for, and no more" {
-  openings = Openings.new(random.new(1))
-  slots = draw(openings, 50, 50, random.new(1))
+  openings = Openings.new(1)
+  slots = draw(openings, 50, 50, 1)
   busiest = Band.all.map(band => slots.count(slot => slot.band == band)).max() else 0
-  expect draw(openings, 50, busiest, random.new(1)) == slots
-  expect draw(openings, 50, busiest - 1, random.new(1)) fails BandFull { .. }
+  expect draw(openings, 50, busiest, 1) == slots
+  expect draw(openings, 50, busiest - 1, 1) fails BandFull { .. }
 }
 
 expect room_on_a_band(2) == 2
