@@ -1,0 +1,88 @@
+// Every station's log. A contact can only be written in two logs at once.
+import ./bands { Channel, Minute }
+import ./contacts { Contact }
+import ./stations { Station }
+
+// One contact, as one station logged it.
+pub data Line {
+  minute: Minute,
+  channel: Channel,
+  kilohertz: Int,
+  sent: Size,
+  call: Text,
+  received: Size,
+
+  // Where the other side of the contact is: its station, and the position in that station's log.
+  partner: Size,
+  partner_at: Size,
+}
+
+pub type Logbook { pub readonly stations: List<Station>, pub readonly logs: List<List<Line>> }
+  claim @logs.size == @stations.size
+
+  // Serial numbers start at 1 and rise by one.
+  claim every log in @logs {
+    every at, line in log { line.sent == at + 1 }
+  }
+
+  // Every line has a line of its own in another log, for the same contact.
+  claim every id, log in @logs {
+    every at, line in log { is_confirmed(@logs, id, at, line) }
+  }
+
+spec fn is_confirmed(logs: [List<Line>], id: Int, at: Int, line: Line) -> Bool {
+  if line.partner == id or line.partner >= logs.size { return false }
+  if line.partner_at >= logs[line.partner].size { return false }
+  other = logs[line.partner][line.partner_at]
+  other.partner == id
+    and other.partner_at == at
+    and other.channel == line.channel
+    and -1 <= other.minute - line.minute <= 1
+}
+
+pub fn Logbook.new(take stations: List<Station>) -> Logbook {
+  Logbook { logs: List.filled(stations.size, List<Line>()), stations }
+}
+
+// Returns the call of the station that was really worked.
+pub fn Logbook.true_call(self, line: Line) -> Str { @stations[line.partner].call }
+
+// Returns the serial that the other station really sent.
+pub fn Logbook.true_serial(self, line: Line) -> Size { @logs[line.partner][line.partner_at].sent }
+
+pub fn Logbook.record(edit self, contact: Contact) {
+  // Each station logs the other's call and serial correctly, and no other line changes.
+  claim has_new_line(old self, self, contact.runner, contact.caller, contact.channel)
+  claim has_new_line(old self, self, contact.caller, contact.runner, contact.channel)
+  claim every id, log in @logs {
+    id == contact.runner or id == contact.caller or log == (old @logs)[id]
+  }
+
+  runner_line = @next_line(contact, contact.runner, contact.caller)
+  caller_line = @next_line(contact, contact.caller, contact.runner)
+  @logs[contact.runner].push(runner_line)
+  @logs[contact.caller].push(caller_line)
+}
+
+spec fn has_new_line(before: Logbook, after: Logbook, id: Int, partner: Int, on: Channel) -> Bool {
+  line = after.logs[id].last() else return false
+  partner_line = after.logs[partner].last() else return false
+  after.logs[id] == before.logs[id] + [line]
+    and line.partner == partner
+    and line.channel == on
+    and line.call == after.stations[partner].call
+    and line.received == partner_line.sent
+}
+
+fn Logbook.next_line(self, contact: Contact, id: Size, partner: Size) -> Line {
+  Line {
+    minute: (contact.second + @stations[id].clock_error) / 60,
+    channel: contact.channel,
+    kilohertz: contact.kilohertz,
+    sent: @logs[id].size + 1,
+    call: @stations[partner].call,
+    received: @logs[partner].size + 1,
+    partner,
+    partner_at: @logs[partner].size,
+  }
+}

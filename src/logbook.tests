@@ -1,0 +1,32 @@
+const twenty_cw = Channel { band: :m20, mode: :cw }
+
+fn three_stations() -> Logbook {
+  Logbook.new([
+    Station { call: "DL1AA", activity: 1, clock_error: 0 },
+    Station { call: "G4BB", activity: 1, clock_error: 59 },
+    Station { call: "OK1CC", activity: 1, clock_error: 30 },
+  ])
+}
+
+fn contact_at(second: Int, runner: Size, caller: Size) -> Contact {
+  Contact { second, channel: twenty_cw, kilohertz: 14025, runner, caller }
+}
+
+fn Logbook.summary(self, id: Size) -> List<Text> {
+  @logs[id].map(line => "{line.minute} {line.sent} {line.call} {line.received}")
+}
+
+test "each station logs the other's call and serial, by its own clock" {
+  var book = three_stations()
+  book.record(contact_at(1, 0, 1))
+  book.record(contact_at(125, 2, 0))
+  expect book.summary(0) == ["0 1 G4BB 1", "2 2 OK1CC 1"]
+  expect book.summary(1) == ["1 1 DL1AA 1"]
+  expect book.summary(2) == ["2 1 DL1AA 2"]
+}
+
+test "the fastest clock logs the latest contact in the contest's last minute" {
+  var book = three_stations()
+  book.record(contact_at(2879 * 60 - 1, 0, 1))
+  expect book.summary(1) == ["2879 1 DL1AA 1"]
+}
