@@ -1,0 +1,34 @@
+// Generates a whole contest from a seed.
+import random
+import ./contacts
+import ./logbook { Logbook }
+import ./openings { Openings }
+import ./stations
+import ./traffic
+
+pub type StationCount = u32 where it >= 2
+
+pub data Request { seed: u64, stations: StationCount, contacts: Size }
+
+pub data Contest { book: Logbook }
+
+const usual_log_size = 300
+
+// A small contest gets as many contacts as one band can hold, which fits whatever the seed.
+pub fn usual_contact_count(station_count: StationCount) -> Size {
+  Size(min(i128(station_count) * usual_log_size / 2, traffic.room_on_a_band(station_count)))
+}
+
+pub fn generate(request: Request) -> Contest {
+  // Each stage has its own seed, so that changing one option disturbs no earlier stage.
+  var seeds = random.new(request.seed)
+  openings = Openings.new(seeds.next())
+  entrants = stations.enter(request.stations, seeds.next())
+  room = traffic.room_on_a_band(request.stations)
+  slots = traffic.draw(openings, request.contacts, room, seeds.next())
+  true_contacts = contacts.arrange(entrants, openings, slots, seeds.next())
+
+  var book = Logbook.new(entrants)
+  for contact in true_contacts { book.record(contact) }
+  Contest { book }
+}
