@@ -1,6 +1,8 @@
 // Generates a whole contest from a seed.
 import random
 import ./contacts
+import ./faults { Counts, Fault }
+import ./key { Finding }
 import ./logbook { Logbook }
 import ./openings { Openings }
 import ./stations
@@ -8,9 +10,12 @@ import ./traffic
 
 pub type StationCount = u32 where it >= 2
 
-pub data Request { seed: u64, stations: StationCount, contacts: Size }
+pub data Request { seed: u64, stations: StationCount, contacts: Size, faults: Counts }
 
-pub data Contest { book: Logbook }
+pub data Contest {
+  book: Logbook,
+  findings: List<List<Finding>>,  // The faults in each log.
+}
 
 const usual_log_size = 300
 
@@ -29,6 +34,20 @@ pub fn generate(request: Request) -> Contest {
   true_contacts = contacts.arrange(entrants, openings, slots, seeds.next())
 
   var book = Logbook.new(entrants)
-  for contact in true_contacts { book.record(contact) }
-  Contest { book }
+  for contact in faults.inject(true_contacts, request.stations, request.faults, seeds.next()) {
+    book.record(contact)
+  }
+
+  findings = List.filled_by(book.logs.size, id => key.findings_in(book, id))
+  if not is_as_requested(findings, request.faults) { panic("the logs have an unintended fault") }
+  Contest { book, findings }
+}
+
+fn is_as_requested(findings: [List<Finding>], counts: Counts) -> Bool {
+  Fault.all.all(fault => {
+    found = findings.sum(in_log => in_log.count(finding => finding.fault == fault))
+    found == match fault {
+      :duplicate => 2 * counts.duplicates  // A duplicate is in both logs.
+    }
+  })
 }

@@ -8,6 +8,8 @@ import time
 import ./cabrillo
 import ./calendar { Saturday }
 import ./contest { Contest, Request, StationCount }
+import ./faults { Counts, TooManyFaults }
+import ./key
 import ./traffic { BandFull }
 
 // Generates the logs of an amateur radio contest, in a new or empty FOLDER.
@@ -16,6 +18,7 @@ data Options {
   seed: u64 = 1,  // the same seed and options give the same files
   stations: StationCount = 100,  // how many stations send in a log
   contacts: Size?,  // how many contacts they make in all, or by default up to 150 a station
+  dupes: Size = 0,  // how many duplicate contacts to add
   date: Saturday = time.Date { year: 2027, month: 1, day: 9 },  // the Saturday that it starts on
 }
 
@@ -26,6 +29,7 @@ fn Options.request(self) -> Request {
     seed: @seed,
     stations: @stations,
     contacts: @contacts else contest.usual_contact_count(@stations),
+    faults: Counts { duplicates: @dupes },
   }
 }
 
@@ -43,6 +47,8 @@ fn save(folder: Path, made: Contest, start: Saturday) {
       text = cabrillo.log_text(station, made.book.logs[id], start)
       tree.add_file("logs/{station.call}.log", fill: add => add(text))
     }
+
+    tree.add_file("key.csv", fill: add => add(key.csv_text(made.book, made.findings, start)))
   })
 }
 
@@ -52,6 +58,14 @@ fn why_not_saved(folder_name: Str, e: error.Error) -> Text {
   "{e}"
 }
 
+fn summary(request: Request) -> Text {
+  [
+    Int(request.stations).with_noun("log", "logs"),
+    request.contacts.with_noun("contact", "contacts"),
+    request.faults.duplicates.with_noun("dupe", "dupes"),
+  ].join(", ")
+}
+
 fn report_error(exit_code: u8, message: Str) -> u8 {
   io.report(exit_code, "contestgen: {system.unquoted_line(message)}")
 }
@@ -59,12 +73,13 @@ fn report_error(exit_code: u8, message: Str) -> u8 {
 fn main() -> u8 {
   options = cli.read<Options>("contestgen") catch e { return cli.report(e) }
   request = options.request()
-  made = contest.generate(request) catch BandFull { band } {
-    return report_error(
-      2,
-      "{band.label} can't hold its share of {request.contacts} contacts without duplicates, so "
-        + "raise --stations or lower --contacts",
-    )
+  made = contest.generate(request) catch e {
+    return report_error(2, match e {
+      BandFull(full) => "{full.band.label} can't hold its share of {request.contacts} contacts "
+        + "without duplicates, so raise --stations or lower --contacts"
+      TooManyFaults(excess) => "each fault needs a contact of its own, so ask for at most "
+        + "{request.contacts} in all, not {excess.faults}"
+    })
   }
 
   save(options.folder.path(), made, options.date) catch e {
@@ -72,6 +87,6 @@ fn main() -> u8 {
     return report_error(1, "can't save \"{name}\": {why_not_saved(name, e)}")
   }
 
-  Console.print("{request.stations} logs, {request.contacts.with_noun("contact", "contacts")}")
+  Console.print(summary(request))
   0
 }

@@ -14,13 +14,32 @@ fn refusal(exit_code: Int, message: Str) -> CommandResult {
 test "saves a log for each station, on the weekend that's asked for" with scenarios {
   with_tool(() => {
     expect run_command("out --stations 2 --date 2028-02-26")
-      == CommandResult { stdout: "2 logs, 2 contacts\n" }
+      == CommandResult { stdout: "2 logs, 2 contacts, 0 dupes\n" }
     expect (read_file("out/logs/G4NR.log") else "").contains(
       "QSO:  7011 CW 2028-02-26 1308 G4NR          599 001    OH2HLX        599 001\n"
     )
     expect (read_file("out/logs/OH2HLX.log") else "").contains(
       "QSO:  7011 CW 2028-02-26 1308 OH2HLX        599 001    G4NR          599 001\n"
     )
+  })
+}
+
+const key_header = "log,serial,date,time,band,mode,call,fault,logged,correct,repeats\n"
+
+test "the key is empty unless faults are asked for" with scenarios {
+  with_tool(() => {
+    expect run_command("out --stations 5").exit_code == 0
+    expect read_file("out/key.csv") == key_header
+  })
+}
+
+test "the key lists a duplicate for both logs" with scenarios {
+  with_tool(() => {
+    expect run_command("out --stations 2 --dupes 1").stdout == "2 logs, 2 contacts, 1 dupe\n"
+    expect read_file("out/key.csv")
+      == key_header
+        + "G4NR,002,2027-01-09,1308,40m,CW,OH2HLX,dupe,,,001\n"
+        + "OH2HLX,002,2027-01-09,1308,40m,CW,G4NR,dupe,,,001\n"
   })
 }
 
@@ -38,6 +57,8 @@ test "refuses a contest that can't be held" with scenarios {
   with_tool(() => {
     expect run_command("out --stations 1")
       == refusal(2, "--stations must be at least 2 (see --help)")
+    expect run_command("out --stations 2 --dupes 3")
+      == refusal(2, "each fault needs a contact of its own, so ask for at most 2 in all, not 3")
     expect run_command("out --date 2027-01-08")
       == refusal(2, "--date: has to be a Saturday (see --help)")
     expect run_command("out --stations 3 --contacts 99") == refusal(

@@ -1,0 +1,84 @@
+// The answer key. It's worked out from the finished logs, and not from what was meant to be
+// injected, so the two can't disagree.
+import ./bands { Channel }
+import ./cabrillo { serial_text }
+import ./calendar { Saturday, date_of, time_of }
+import ./faults { Fault }
+import ./logbook { Line, Logbook }
+
+// A fault, and the position in its log of the line that has it.
+pub data Finding { at: Size, fault: Fault }
+
+spec fn has_fault(log: [Line], at: Int, fault: Fault) -> Bool {
+  line = log.get(at) else return false
+  match fault {
+    :duplicate => was_worked(log, at, line.call, line.channel)
+  }
+}
+
+spec fn was_worked(log: [Line], end: Int, call: Str, channel: Channel) -> Bool {
+  any at, line in log { at < end and line.call == call and line.channel == channel }
+}
+
+spec fn has_no_repeat(findings: [Finding]) -> Bool {
+  every i in 0..findings.size {
+    every j in 0..i { findings[i] != findings[j] }
+  }
+}
+
+pub fn findings_in(book: Logbook, id: Size) -> List<Finding> {
+  // Every fault in the log is listed once, and nothing else is.
+  claim every at: Size, fault: Fault {
+    result.has(Finding { at, fault }) == has_fault(book.logs[id], at, fault)
+  }
+
+  claim has_no_repeat(result)
+
+  log = book.logs[id]
+  var findings = List<Finding>(), worked = Set<(Text, Channel)>()
+  for at, line in log {
+    invariant every call: Text, channel: Channel {
+      worked.has((call, channel)) == was_worked(log, at, call, channel)
+    }
+
+    invariant every done: Size, fault: Fault {
+      findings.has(Finding { at: done, fault }) == (done < at and has_fault(log, done, fault))
+    }
+
+    invariant has_no_repeat(findings)
+
+    if worked.has((line.call, line.channel)) { findings.push(Finding { at, fault: :duplicate }) }
+    worked.add((line.call, line.channel))
+  }
+
+  findings
+}
+
+const header = "log,serial,date,time,band,mode,call,fault,logged,correct,repeats"
+
+// `findings` has a list for each log. No cell can hold a comma or a quote.
+pub fn csv_text(book: Logbook, findings: [List<Finding>], start: Saturday) -> Text {
+  var text = "{header}\n"
+  for id, log in book.logs {
+    for finding in findings[id] {
+      line = log[finding.at]
+      when = "{date_of(start, line.minute)},{time_of(line.minute)}"
+      contact = "{line.channel.band.label},{line.channel.mode.code},{line.call}"
+      fault = "{finding.fault.label},{details(log, finding)}"
+      text.add("{book.stations[id].call},{serial_text(line.sent)},{when},{contact},{fault}\n")
+    }
+  }
+
+  text
+}
+
+// Returns the cells `logged`, `correct` and `repeats`.
+fn details(log: [Line], finding: Finding) -> Text {
+  line = log[finding.at]
+  match finding.fault {
+    :duplicate => {
+      first = log.first_where(other => other.call == line.call and other.channel == line.channel)
+      ",,{serial_text((first else panic("a line matches itself")).sent)}"
+    }
+  }
+}
