@@ -32,11 +32,7 @@ pub fn generate(request: Request) -> Contest {
   room = traffic.room_on_a_band(request.stations)
   slots = traffic.draw(openings, request.contacts, room, seeds.next())
   true_contacts = contacts.arrange(entrants, openings, slots, seeds.next())
-
-  var book = Logbook.new(entrants)
-  for contact in faults.inject(true_contacts, request.stations, request.faults, seeds.next()) {
-    book.record(contact)
-  }
+  book = faults.log_with_faults(entrants, true_contacts, request.faults, seeds.next())
 
   findings = List.filled_by(book.logs.size, id => key.findings_in(book, id))
   if not is_as_requested(findings, request.faults) { panic("the logs have an unintended fault") }
@@ -48,6 +44,7 @@ fn is_as_requested(findings: [List<Finding>], counts: Counts) -> Bool {
     found = findings.sum(in_log => in_log.count(finding => finding.fault == fault))
     found == match fault {
       :duplicate => 2 * counts.duplicates  // A duplicate is in both logs.
+      :misheard_call => counts.misheard_calls
     }
   })
 }

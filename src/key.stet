@@ -9,10 +9,12 @@ import ./logbook { Line, Logbook }
 // A fault, and the position in its log of the line that has it.
 pub data Finding { at: Size, fault: Fault }
 
-spec fn has_fault(log: [Line], at: Int, fault: Fault) -> Bool {
+spec fn has_fault(book: Logbook, id: Int, at: Int, fault: Fault) -> Bool {
+  log = book.logs.get(id) else return false
   line = log.get(at) else return false
   match fault {
     :duplicate => was_worked(log, at, line.call, line.channel)
+    :misheard_call => line.call != book.stations[line.partner].call
   }
 }
 
@@ -29,7 +31,7 @@ spec fn has_no_repeat(findings: [Finding]) -> Bool {
 pub fn findings_in(book: Logbook, id: Size) -> List<Finding> {
   // Every fault in the log is listed once, and nothing else is.
   claim every at: Size, fault: Fault {
-    result.has(Finding { at, fault }) == has_fault(book.logs[id], at, fault)
+    result.has(Finding { at, fault }) == has_fault(book, id, at, fault)
   }
 
   claim has_no_repeat(result)
@@ -42,13 +44,14 @@ pub fn findings_in(book: Logbook, id: Size) -> List<Finding> {
     }
 
     invariant every done: Size, fault: Fault {
-      findings.has(Finding { at: done, fault }) == (done < at and has_fault(log, done, fault))
+      findings.has(Finding { at: done, fault }) == (done < at and has_fault(book, id, done, fault))
     }
 
     invariant has_no_repeat(findings)
 
     if worked.has((line.call, line.channel)) { findings.push(Finding { at, fault: :duplicate }) }
     worked.add((line.call, line.channel))
+    if line.call != book.true_call(line) { findings.push(Finding { at, fault: :misheard_call }) }
   }
 
   findings
@@ -64,7 +67,7 @@ pub fn csv_text(book: Logbook, findings: [List<Finding>], start: Saturday) -> Te
       line = log[finding.at]
       when = "{date_of(start, line.minute)},{time_of(line.minute)}"
       contact = "{line.channel.band.label},{line.channel.mode.code},{line.call}"
-      fault = "{finding.fault.label},{details(log, finding)}"
+      fault = "{finding.fault.label},{details(book, log, finding)}"
       text.add("{book.stations[id].call},{serial_text(line.sent)},{when},{contact},{fault}\n")
     }
   }
@@ -73,12 +76,13 @@ pub fn csv_text(book: Logbook, findings: [List<Finding>], start: Saturday) -> Te
 }
 
 // Returns the cells `logged`, `correct` and `repeats`.
-fn details(log: [Line], finding: Finding) -> Text {
+fn details(book: Logbook, log: [Line], finding: Finding) -> Text {
   line = log[finding.at]
   match finding.fault {
     :duplicate => {
       first = log.first_where(other => other.call == line.call and other.channel == line.channel)
       ",,{serial_text((first else panic("a line matches itself")).sent)}"
     }
+    :misheard_call => "{line.call},{book.true_call(line)},"
   }
 }

@@ -1,6 +1,7 @@
 // Every station's log. A contact can only be written in two logs at once.
 import ./bands { Channel, Minute }
 import ./contacts { Contact }
+import ./miscopy { differs_by_one_character }
 import ./stations { Station }
 
 // One contact, as one station logged it.
@@ -29,6 +30,16 @@ pub type Logbook { pub readonly stations: List<Station>, pub readonly logs: List
   claim every id, log in @logs {
     every at, line in log { is_confirmed(@logs, id, at, line) }
   }
+
+  // A call that isn't the true one differs from it by exactly one character.
+  claim every log in @logs {
+    every line in log { is_true_or_near(@stations, line) }
+  }
+
+spec fn is_true_or_near(stations: [Station], line: Line) -> Bool {
+  partner = stations.get(line.partner) else return false
+  line.call == partner.call or differs_by_one_character(partner.call, line.call)
+}
 
 spec fn is_confirmed(logs: [List<Line>], id: Int, at: Int, line: Line) -> Bool {
   if line.partner == id or line.partner >= logs.size { return false }
@@ -85,4 +96,11 @@ fn Logbook.next_line(self, contact: Contact, id: Size, partner: Size) -> Line {
     partner,
     partner_at: @logs[partner].size,
   }
+}
+
+pub fn Logbook.mishear(edit self, id: Size, at: Size, take heard: Text) {
+  require id < @logs.size, at < @logs[id].size
+  proved require differs_by_one_character(@stations[@logs[id][at].partner].call, heard)
+
+  @logs[id][at].call = heard
 }

@@ -19,6 +19,7 @@ data Options {
   stations: StationCount = 100,  // how many stations send in a log
   contacts: Size?,  // how many contacts they make in all, or by default up to 150 a station
   dupes: Size = 0,  // how many duplicate contacts to add
+  misheard: Size = 0,  // how many calls to log wrongly
   date: Saturday = time.Date { year: 2027, month: 1, day: 9 },  // the Saturday that it starts on
 }
 
@@ -29,7 +30,7 @@ fn Options.request(self) -> Request {
     seed: @seed,
     stations: @stations,
     contacts: @contacts else contest.usual_contact_count(@stations),
-    faults: Counts { duplicates: @dupes },
+    faults: Counts { duplicates: @dupes, misheard_calls: @misheard },
   }
 }
 
@@ -63,6 +64,7 @@ fn summary(request: Request) -> Text {
     Int(request.stations).with_noun("log", "logs"),
     request.contacts.with_noun("contact", "contacts"),
     request.faults.duplicates.with_noun("dupe", "dupes"),
+    request.faults.misheard_calls.with_noun("misheard call", "misheard calls"),
   ].join(", ")
 }
 
