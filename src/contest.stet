@@ -45,6 +45,7 @@ fn is_as_requested(findings: [List<Finding>], counts: Counts) -> Bool {
     found == match fault {
       :duplicate => 2 * counts.duplicates  // A duplicate is in both logs.
       :misheard_call => counts.misheard_calls
+      :wrong_serial => counts.wrong_serials
     }
   })
 }

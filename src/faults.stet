@@ -9,16 +9,17 @@ import ./stations { Station }
 pub table Fault | label: Str {
   duplicate     | "dupe"
   misheard_call | "misheard_call"
+  wrong_serial  | "wrong_serial"
 }
 
 // How many faults of each kind to inject.
-pub data Counts { duplicates: Size = 0, misheard_calls: Size = 0 }
+pub data Counts { duplicates: Size = 0, misheard_calls: Size = 0, wrong_serials: Size = 0 }
 
 // Each fault gets a contact of its own, so that one can't hide another. For example, a duplicate
 // of a contact whose call was misheard wouldn't look like a duplicate in that log.
 pub data TooManyFaults { faults: Int }
 
-type Mistake = in_call
+type Mistake = in_call | in_serial
 
 // A contact, and what one of its two stations will get wrong.
 data Planned { contact: Contact, mistake: Mistake? = none }
@@ -40,6 +41,10 @@ pub fn log_with_faults(
     at = book.logs[id].size - 1
     match mistake {
       :in_call => ears.mishear(edit book, id, at, edit rng)
+      :in_serial => {
+        sent = book.true_serial(book.logs[id][at])
+        book.miscopy_serial(id, at, miscopy.wrong_serial(sent, contact.channel.mode, edit rng))
+      }
     }
   }
 
@@ -53,16 +58,18 @@ fn plan(
   counts: Counts,
   edit rng: random.Rng,
 ) -> List<Planned> {
-  total = counts.duplicates + counts.misheard_calls
+  total = counts.duplicates + counts.misheard_calls + counts.wrong_serials
   if total > contacts.size { fail TooManyFaults { faults: total } }
 
   var planned = contacts.map(contact => Planned { contact })
-  var chosen = rng.sample(List.filled_by(contacts.size, at => at), total)
-  for at in chosen.split_off(counts.duplicates) { planned[at].mistake = :in_call }
+  chosen = rng.sample(List.filled_by(contacts.size, at => at), total)
+  for at in chosen.first_items(counts.misheard_calls) { planned[at].mistake = :in_call }
+  for at in chosen.last_items(counts.wrong_serials) { planned[at].mistake = :in_serial }
+  repeated = chosen[counts.misheard_calls..total - counts.wrong_serials]
 
   var runs = List.filled(station_count, List<Size>())
   for at, contact in contacts { runs[contact.runner].push(at) }
-  for at in chosen {
+  for at in repeated {
     planned.push(Planned { contact: repeat(contacts, at, runs[contacts[at].runner], edit rng) })
   }
 

@@ -15,6 +15,7 @@ spec fn has_fault(book: Logbook, id: Int, at: Int, fault: Fault) -> Bool {
   match fault {
     :duplicate => was_worked(log, at, line.call, line.channel)
     :misheard_call => line.call != book.stations[line.partner].call
+    :wrong_serial => line.received != book.logs[line.partner][line.partner_at].sent
   }
 }
 
@@ -52,6 +53,9 @@ pub fn findings_in(book: Logbook, id: Size) -> List<Finding> {
     if worked.has((line.call, line.channel)) { findings.push(Finding { at, fault: :duplicate }) }
     worked.add((line.call, line.channel))
     if line.call != book.true_call(line) { findings.push(Finding { at, fault: :misheard_call }) }
+    if line.received != book.true_serial(line) {
+      findings.push(Finding { at, fault: :wrong_serial })
+    }
   }
 
   findings
@@ -84,5 +88,6 @@ fn details(book: Logbook, log: [Line], finding: Finding) -> Text {
       ",,{serial_text((first else panic("a line matches itself")).sent)}"
     }
     :misheard_call => "{line.call},{book.true_call(line)},"
+    :wrong_serial => "{serial_text(line.received)},{serial_text(book.true_serial(line))},"
   }
 }

@@ -104,3 +104,7 @@ pub fn Logbook.mishear(edit self, id: Size, at: Size, take heard: Text) {
 
   @logs[id][at].call = heard
 }
+
+pub fn Logbook.miscopy_serial(edit self, id: Size, at: Size, heard: Size) {
+  @logs[id][at].received = heard
+}

@@ -20,6 +20,7 @@ data Options {
   contacts: Size?,  // how many contacts they make in all, or by default up to 150 a station
   dupes: Size = 0,  // how many duplicate contacts to add
   misheard: Size = 0,  // how many calls to log wrongly
+  wrong_serials: Size = 0,  // how many received serials to log wrongly
   date: Saturday = time.Date { year: 2027, month: 1, day: 9 },  // the Saturday that it starts on
 }
 
@@ -30,7 +31,7 @@ fn Options.request(self) -> Request {
     seed: @seed,
     stations: @stations,
     contacts: @contacts else contest.usual_contact_count(@stations),
-    faults: Counts { duplicates: @dupes, misheard_calls: @misheard },
+    faults: Counts { duplicates: @dupes, misheard_calls: @misheard, wrong_serials: @wrong_serials },
   }
 }
 
@@ -65,6 +66,7 @@ fn summary(request: Request) -> Text {
     request.contacts.with_noun("contact", "contacts"),
     request.faults.duplicates.with_noun("dupe", "dupes"),
     request.faults.misheard_calls.with_noun("misheard call", "misheard calls"),
+    request.faults.wrong_serials.with_noun("wrong serial", "wrong serials"),
   ].join(", ")
 }
 

@@ -13,8 +13,10 @@ fn refusal(exit_code: Int, message: Str) -> CommandResult {
 
 test "saves a log for each station, on the weekend that's asked for" with scenarios {
   with_tool(() => {
-    expect run_command("out --stations 2 --date 2028-02-26")
-      == CommandResult { stdout: "2 logs, 2 contacts, 0 dupes, 0 misheard calls\n" }
+    expect run_command("out --stations 2 --date 2028-02-26") == CommandResult {
+      stdout: "2 logs, 2 contacts, 0 dupes, 0 misheard calls, 0 wrong serials\n",
+    }
+
     expect (read_file("out/logs/G4NR.log") else "").contains(
       "QSO:  7011 CW 2028-02-26 1308 G4NR          599 001    OH2HLX        599 001\n"
     )
@@ -36,7 +38,7 @@ test "the key is empty unless faults are asked for" with scenarios {
 test "the key lists a duplicate for both logs" with scenarios {
   with_tool(() => {
     expect run_command("out --stations 2 --dupes 1").stdout
-      == "2 logs, 2 contacts, 1 dupe, 0 misheard calls\n"
+      == "2 logs, 2 contacts, 1 dupe, 0 misheard calls, 0 wrong serials\n"
     expect read_file("out/key.csv")
       == key_header
         + "G4NR,002,2027-01-09,1308,40m,CW,OH2HLX,dupe,,,001\n"
@@ -49,6 +51,14 @@ test "the key gives a misheard call beside the true one" with scenarios {
     expect run_command("out --stations 2 --misheard 1").exit_code == 0
     expect read_file("out/key.csv")
       == key_header + "OH2HLX,001,2027-01-09,1308,40m,CW,G5NR,misheard_call,G5NR,G4NR,\n"
+  })
+}
+
+test "the key gives a wrong serial beside the true one" with scenarios {
+  with_tool(() => {
+    expect run_command("out --stations 2 --wrong-serials 1").exit_code == 0
+    expect read_file("out/key.csv")
+      == key_header + "OH2HLX,001,2027-01-09,1308,40m,CW,G4NR,wrong_serial,002,001,\n"
   })
 }
 
@@ -66,7 +76,7 @@ test "refuses a contest that can't be held" with scenarios {
   with_tool(() => {
     expect run_command("out --stations 1")
       == refusal(2, "--stations must be at least 2 (see --help)")
-    expect run_command("out --stations 2 --dupes 2 --misheard 1")
+    expect run_command("out --stations 2 --dupes 1 --misheard 1 --wrong-serials 1")
       == refusal(2, "each fault needs a contact of its own, so ask for at most 2 in all, not 3")
     expect run_command("out --date 2027-01-08")
       == refusal(2, "--date: has to be a Saturday (see --help)")

@@ -38,6 +38,12 @@ pub fn mishear(call: Str, mode: Mode, is_usable: fn(Str) -> Bool, edit rng: rand
   panic("a call has an unused neighbor")
 }
 
+// Returns the serial with one digit changed. It's never 0, which a checker could spot at a glance.
+pub fn wrong_serial(serial: Size, mode: Mode, edit rng: random.Rng) -> Size {
+  heard = mishear("{serial}", mode, digits => not digits.starts_with("0"), edit rng)
+  heard.to_int() else panic("a digit is only taken for a digit")
+}
+
 // Returns each position in the text, with each character that shares a group with the one there.
 fn swaps_in(text: Str, groups: Str) -> List<(Size, u8)> {
   var swaps = List<(Size, u8)>()

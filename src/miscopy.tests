@@ -18,3 +18,12 @@ test "every character has a likely mistake in each mode" {
   mode = each(Mode.all)
   expect any_confusion.bytes.all(character => confusions(mode).bytes.has(character))
 }
+
+test "a wrong serial has one other digit, and isn't 0" (below: u32, mode: Mode, seed: u64) {
+  var rng = random.new(seed)
+  serial = Int(below) + 1
+  wrong = wrong_serial(serial, mode, edit rng)
+  (sent, heard) = ("{serial}", "{wrong}")
+  expect wrong >= 1 and sent.size == heard.size
+  expect List.filled_by(sent.size, at => sent[at] != heard[at]).count(differs => differs) == 1
+}
