@@ -1,0 +1,149 @@
+// A plain log checker, written from the spec. It sees only the text of the logs, as a user's would,
+// and has to arrive at the same key.
+import time
+import ./cabrillo
+
+// A QSO line's words.
+data Qso {
+  band: Text,
+  mode: Text,
+  date: Text,
+  time: Text,
+  own: Text,
+  sent: Text,
+  call: Text,
+  received: Text,
+}
+
+table band_at(kilohertz: Int) -> Str {
+  1800..=2000   => "160m"
+  3500..=3800   => "80m"
+  7000..=7200   => "40m"
+  14000..=14350 => "20m"
+  21000..=21450 => "15m"
+  28000..=29700 => "10m"
+  else          => "out of band"
+}
+
+fn number(text: Str) -> Int { text.to_int() else panic("not a number") }
+
+fn read_log(text: Str) -> List<Qso> {
+  text.lines().filter_map(line => {
+    ["QSO:", frequency, mode, date, clock, own, _, sent, call, _, received] =
+      line.words().list() else return none
+    Qso { band: band_at(number(frequency)), mode, date, time: clock, own, sent, call, received }
+  })
+}
+
+fn Qso.minute(self) -> Int {
+  day = ["2027-01-09", "2027-01-10"].find(@date) else panic("outside the contest")
+  day * 1440 + number(@time[..2]) * 60 + number(@time[2..])
+}
+
+// A misheard call is one character from the true one, and belongs to nobody.
+fn could_be(logged: Str, true_call: Str, calls: [Text]) -> Bool {
+  if calls.has(logged) { return logged == true_call }
+  logged.size == true_call.size
+    and List.filled_by(logged.size, at => at).count(at => logged[at] != true_call[at]) == 1
+}
+
+fn is_same_contact(a: Qso, b: Qso, calls: [Text]) -> Bool {
+  copied = [a.call == b.own, b.call == a.own, a.received == b.sent, b.received == a.sent]
+  a.band == b.band
+    and a.mode == b.mode
+    and copied.count(is_right => is_right) >= 3
+    and could_be(a.call, b.own, calls)
+    and could_be(b.call, a.own, calls)
+    and (a.minute() - b.minute()).abs() <= 1
+}
+
+// Checks the rules about the logs, and returns the rows that their key should have.
+fn check_logs(calls: [Text], logs: [List<Qso>]) -> List<Text> {
+  everything = logs.flat_map(log => log)
+  var rows = List<Text>()
+  for id, log in logs {
+    expect log.map(qso => qso.minute()).is_sorted()
+    for at, qso in log {
+      expect qso.own == calls[id] and qso.call != qso.own and number(qso.sent) == at + 1
+      matches = everything.filter(other => is_same_contact(qso, other, calls))
+      expect matches.size == 1
+      other = matches[0]
+
+      row = "{qso.own},{qso.sent},{qso.date},{qso.time},{qso.band},{qso.mode},{qso.call}"
+      repeated = log[..at].first_where(earlier => {
+        (earlier.call, earlier.band, earlier.mode) == (qso.call, qso.band, qso.mode)
+      })
+
+      if repeated is some(first) { rows.push("{row},dupe,,,{first.sent}") }
+      if qso.call != other.own { rows.push("{row},misheard_call,{qso.call},{other.own},") }
+      if qso.received != other.sent { rows.push("{row},wrong_serial,{qso.received},{other.sent},") }
+    }
+  }
+
+  rows
+}
+
+fn check_contest(request: Request) {
+  made = generate(request)
+  start = time.Date { year: 2027, month: 1, day: 9 }
+  calls = made.book.stations.map(station => station.call)
+  logs = List.filled_by(calls.size, id => {
+    read_log(cabrillo.log_text(made.book.stations[id], made.book.logs[id], start))
+  })
+
+  rows = check_logs(calls, logs)
+  expect key.csv_text(made.book, made.findings, start).lines()[1..].join("\n") == rows.join("\n")
+
+  asked = request.faults
+  expect logs.size == request.stations
+  expect logs.sum(log => log.size) == 2 * (request.contacts + asked.duplicates)
+  expect rows.count(row => row.contains(",dupe,")) == 2 * asked.duplicates
+  expect rows.count(row => row.contains(",misheard_call,")) == asked.misheard_calls
+  expect rows.count(row => row.contains(",wrong_serial,")) == asked.wrong_serials
+}
+
+type FewStations = u32 where 2 <= it <= 12
+
+test "a plain checker finds just the faults in the key" (
+  seed: u64,
+  station_count: FewStations,
+  wanted: [u8; 3],
+) {
+  contact_count = usual_contact_count(station_count)
+  duplicates = min(Int(wanted[0]), contact_count)
+  misheard_calls = min(Int(wanted[1]), contact_count - duplicates)
+  wrong_serials = min(Int(wanted[2]), contact_count - duplicates - misheard_calls)
+  counts = Counts { duplicates, misheard_calls, wrong_serials }
+  check_contest(Request { seed, stations: station_count, contacts: contact_count, faults: counts })
+}
+
+test "it does so too when every contact has a fault, or none has" {
+  counts = each(Counts {}, Counts { duplicates: 200, misheard_calls: 200, wrong_serials: 200 })
+  check_contest(Request { seed: 5, stations: 20, contacts: 600, faults: counts })
+}
+
+test "a contest may have no contacts" {
+  check_contest(Request { seed: 1, stations: 2, contacts: 0, faults: Counts {} })
+}
+
+test "asking for faults doesn't change the true contacts" {
+  clean = Request { seed: 3, stations: 20, contacts: 300, faults: Counts {} }
+  faulty = Request {
+    ..clean,
+    faults: Counts { duplicates: 9, misheard_calls: 9, wrong_serials: 9 },
+  }
+
+  (before, after) = (generate(clean).book, generate(faulty).book)
+  expect before.stations == after.stations
+  for id, log in before.logs {
+    kept = after.logs[id].map(line => (line.minute, line.kilohertz, line.partner))
+    expect log.all(line => kept.has((line.minute, line.kilohertz, line.partner)))
+  }
+}
+
+test "the check on every run notices a fault that's missing, or that nobody asked for" {
+  one: List<List<Finding>> = [[Finding { at: 0, fault: :wrong_serial }]]
+  expect is_as_requested(one, Counts { wrong_serials: 1 })
+  expect not is_as_requested(one, Counts {})
+  expect not is_as_requested(one, Counts { wrong_serials: 1, duplicates: 1 })
+}
