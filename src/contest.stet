@@ -13,6 +13,7 @@ pub type StationCount = u32 where it >= 2
 pub data Request { seed: u64, stations: StationCount, contacts: Size, faults: Counts }
 
 pub data Contest {
+  openings: Openings,
   book: Logbook,
   findings: List<List<Finding>>,  // The faults in each log.
 }
@@ -36,7 +37,7 @@ pub fn generate(request: Request) -> Contest {
 
   findings = List.filled_by(book.logs.size, id => key.findings_in(book, id))
   if not is_as_requested(findings, request.faults) { panic("the logs have an unintended fault") }
-  Contest { book, findings }
+  Contest { openings, book, findings }
 }
 
 fn is_as_requested(findings: [List<Finding>], counts: Counts) -> Bool {

@@ -7,6 +7,7 @@ import system
 import time
 import ./cabrillo
 import ./calendar { Saturday }
+import ./chart
 import ./contest { Contest, Request, StationCount }
 import ./faults { Counts, TooManyFaults }
 import ./key
@@ -51,6 +52,7 @@ fn save(folder: Path, made: Contest, start: Saturday) {
     }
 
     tree.add_file("key.csv", fill: add => add(key.csv_text(made.book, made.findings, start)))
+    tree.add_file("rates.svg", fill: add => add(chart.svg_text(made.book, made.openings, start)))
   })
 }
 

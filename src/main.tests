@@ -26,6 +26,13 @@ test "saves a log for each station, on the weekend that's asked for" with scenar
   })
 }
 
+test "saves a chart of the rates" with scenarios {
+  with_tool(() => {
+    expect run_command("out --stations 5").exit_code == 0
+    expect (read_file("out/rates.svg") else "").contains("5 stations, 20 contacts")
+  })
+}
+
 const key_header = "log,serial,date,time,band,mode,call,fault,logged,correct,repeats\n"
 
 test "the key is empty unless faults are asked for" with scenarios {

@@ -45,6 +45,8 @@ pub fn Openings.strength(self, band: Band, minute: Minute) -> Strength {
   @by_band[Int(band)][minute]
 }
 
+pub fn Openings.total_strength(self) -> Int { @by_band.sum(curve => curve.sum()) }
+
 // `drift` and `fading` are from -1 to 1.
 fn strength_of(usual: Habit, hour: F64, drift: F64, fading: F64) -> Strength {
   daily_wave = (tau * (hour - usual.best_hour) / 24.0).cos()
