@@ -14,3 +14,17 @@
 5. A misheard call differs from the true call by exactly one character.
 6. Bands open and fade smoothly, and contact rates follow them.
 7. The same seed and options give the same files.
+
+## Other rules that a user would notice
+- Each fault is on a different contact, and a contact that's repeated has no other fault. So asking for more faults than contacts is refused.
+- A misheard call or a wrong serial is in one of the two logs, and the other log is right.
+- A misheard call is never another station's call, and is never logged twice by one station on one band and mode. Two real stations' calls may be one character apart.
+- A letter is misheard as a letter and a digit as a digit: on CW one that's close in Morse code, and on phone one that sounds alike, unless all of those are taken.
+- A wrong serial has one wrong digit, and is never 0.
+- A dupe comes at a later time when one of the two stations is on that band and mode again, or else in the same minute as the first contact.
+- Asking for faults leaves the seed's stations and true contacts as they were, though dupes shift the later serials.
+- If a band draws more contacts than its stations can make without a dupe, the run is refused. Near that limit, this depends on the seed. The default number always fits.
+- Each station's clock is fast by a fixed amount under a minute. Logs are in order of time, and inside the contest.
+- No limit is put on a station's rate or hours on the air. A station with no contacts still has a log.
+- The chart counts each contact once, including dupes, by the clock of the station whose call sorts first.
+- The folder can't be the current one, named as `.`, since it's replaced as a whole.
