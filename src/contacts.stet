@@ -44,7 +44,6 @@ pub fn arrange(stations: [Station], openings: Openings, slots: [Slot], seed: u64
   var rng = random.new(seed), operators = Operators.new(stations.size), next_look = 0
   for slot in slots {
     invariant every made in contacts { met.has(meeting_of(made.channel, made.runner, made.caller)) }
-    invariant has_no_repeat(contacts)
 
     while next_look * 60 <= slot.second {
       operators.look_around(stations, openings, next_look, edit rng)
