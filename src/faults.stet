@@ -82,7 +82,10 @@ fn plan(
 // channel. If there's no such time, it calls again at once. `runs` are the runner's contacts.
 fn repeat(contacts: [Contact], at: Size, runs: [Size], edit rng: random.Rng) -> Contact {
   original = contacts[at]
-  later = runs.filter(other => other > at and contacts[other].channel == original.channel)
+  later = runs.filter(other => {
+    contacts[other].second > original.second and contacts[other].channel == original.channel
+  })
+
   occasion = contacts[rng.choice(later) else at]
   Contact { ..original, second: occasion.second, kilohertz: occasion.kilohertz }
 }

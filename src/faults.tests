@@ -11,3 +11,61 @@ test "a misheard call is nobody's call, and never makes a duplicate" (seed: u64)
   expect book.logs.sum(log => log.count(line => not calls.has(line.call))) == 3
   expect Set.of(book.logs[0].map(line => line.call)).size == 3
 }
+
+const twenty_cw = Channel { band: :m20, mode: :cw }
+
+fn contact_at(second: Int, kilohertz: Int, runner: Size, caller: Size) -> Contact {
+  Contact { second, channel: twenty_cw, kilohertz, runner, caller }
+}
+
+// Repeats every contact with many seeds, and returns each second and frequency that the first
+// contact's dupe was given.
+fn occasions_of_first_dupe(contacts: [Contact]) -> List<(Int, Int)> {
+  first = contacts[0]
+  var occasions = Set<(Int, Int)>()
+  for seed in 0..50 {
+    var rng = random.new(seed)
+    planned = plan(contacts, 5, Counts { duplicates: contacts.size }, edit rng)
+    meetings = planned.map(item => item.contact).filter(contact => {
+      (contact.runner, contact.caller, contact.channel)
+        == (first.runner, first.caller, first.channel)
+    })
+
+    expect meetings.size == 2 and meetings[0] == first
+    occasions.add((meetings[1].second, meetings[1].kilohertz))
+  }
+
+  occasions.keys().sorted()
+}
+
+test "a dupe comes at any later time when the runner holds a frequency on that band and mode" {
+  contacts = [
+    contact_at(100, 14010, 0, 1),
+    contact_at(500, 14020, 0, 2),
+    contact_at(700, 14030, 2, 3),
+    contact_at(9000, 14040, 0, 3),
+  ]
+
+  expect occasions_of_first_dupe(contacts) == [(500, 14020), (9000, 14040)]
+}
+
+test "a contact in the same second isn't a later time" {
+  contacts = [
+    contact_at(100, 14010, 0, 1),
+    contact_at(100, 14010, 0, 2),
+    contact_at(500, 14020, 0, 3),
+  ]
+  expect occasions_of_first_dupe(contacts) == [(500, 14020)]
+}
+
+test "a dupe comes at once if the runner never holds a frequency on that band and mode again" {
+  contacts = [
+    contact_at(100, 14010, 0, 1),
+    contact_at(200, 14020, 2, 0),
+    contact_at(300, 14030, 1, 2),
+    Contact { ..contact_at(400, 14200, 0, 3), channel: Channel { band: :m20, mode: :phone } },
+    Contact { ..contact_at(500, 7010, 0, 4), channel: Channel { band: :m40, mode: :cw } },
+  ]
+
+  expect occasions_of_first_dupe(contacts) == [(100, 14010)]
+}
