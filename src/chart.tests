@@ -2,10 +2,11 @@ import time
 import ./bands { Channel }
 import ./contacts { Contact }
 import ./stations { Station }
+import ./traffic { Second }
 
 const saturday = time.Date { year: 2027, month: 1, day: 9 }
 
-fn book_of(contacts: [(Int, Band)]) -> Logbook {
+fn book_of(contacts: [(Second, Band)]) -> Logbook {
   var book = Logbook.new([
     Station { call: "DL1AA", activity: 1, clock_error: 0 },
     Station { call: "G4BB", activity: 1, clock_error: 59 },
@@ -44,4 +45,76 @@ test "a contest with no contacts has empty panels" {
 test "the scale's top is the first round number that's high enough" {
   (count, rate, expected) = each((0, 0.0, 2), (17, 0.0, 20), (120, 9.0, 120), (120, 120.5, 160))
   expect scale_top([Panel { band: :m20, counted: [count], predicted: [rate] }]) == expected
+}
+
+// The number in an element's attribute, such as `x`.
+fn attribute(element: Str, name: Str) -> F64 {
+  rest = element.cut_text(" {name}=\"").1 else panic("no such attribute")
+  number(rest.cut('"').0)
+}
+
+fn number(text: Str) -> F64 { text.replace(",", "").to_float() else panic("not a number") }
+
+// Returns each element of one kind, from its first attribute to the end of its text.
+fn elements(svg: Str, tag: Str) -> List<Str> {
+  svg.split_text("<{tag}").list()[1..].map(rest => rest.cut('<').0)
+}
+
+fn text_of(element: Str) -> Str { element.cut('>').1 else panic("no text") }
+
+// What a reader gets from one band's panel, going by its labels. Each pair is a minute and a rate.
+data Reading { bar_middles: List<(F64, F64)>, line: List<(F64, F64)>, rate_per_pixel: F64 }
+
+fn read_panel(svg: Str, band: Band) -> Reading {
+  midnights = elements(svg, "text").filter(label => text_of(label) == "0000")
+  (start, end) = (attribute(midnights[0], "x"), attribute(midnights[2], "x"))
+  minutes_per_pixel = 2880.0 / (end - start)
+
+  panel = svg.split_text("<g ").first_where(group => group.contains(">{band.label}</text>"))
+    else panic("no panel")
+  top_label = elements(panel, "text").last() else panic("no scale")
+  top_line = elements(panel, "line").last() else panic("no scale")
+  rate_per_pixel = number(text_of(top_label)) / attribute(top_line, "y1")
+
+  bar_middles = elements(panel, "rect").map(bar => {
+    expect attribute(bar, "y") + attribute(bar, "height") == 0.0
+    middle = attribute(bar, "x") + attribute(bar, "width") / 2.0
+    ((middle - start) * minutes_per_pixel, attribute(bar, "y") * rate_per_pixel)
+  })
+
+  line = elements(panel, "polyline")[0].split('"').list()[1].words().map(point => {
+    [x, y] = point.split(',').list() else panic("not a point")
+    ((number(x) - start) * minutes_per_pixel, number(y) * rate_per_pixel)
+  })
+
+  Reading { bar_middles, line, rate_per_pixel: rate_per_pixel.abs() }
+}
+
+test "each point of a line is its band's opening, at the time on the axis below it" (seed: u64) {
+  openings = Openings.new(seed)
+  svg = svg_text(book_of(List.filled_by(480, at => (at * 359, Band.m40))), openings, saturday)
+  whole =
+    Band.all.sum(band => List.filled_by(2880, minute => openings.strength(band, minute)).sum())
+  for band in Band.all {
+    reading = read_panel(svg, band)
+    expect reading.line.size == 289
+    for at, (minute, rate) in reading.line {
+      // A point is rounded to a tenth of a pixel, which is 0.3 minutes wide.
+      expect (minute - F64(10 * at)).abs() < 0.2
+      expected = 60.0 * 480.0 * F64(openings.strength(band, min(10 * at, 2879))) / F64(whole)
+      expect (rate - expected).abs() / reading.rate_per_pixel < 0.051
+    }
+  }
+}
+
+type FewContacts = List<(Second, Band)> where it.size <= 40
+
+test "each bar stands over its hour, and is as tall as its count" (contacts: FewContacts) {
+  svg = svg_text(book_of(contacts), Openings.new(1), saturday)
+  for band in Band.all {
+    hours = contacts.filter(contact => contact.1 == band).map(contact => contact.0 / 3600).sorted()
+    expected = hours.chunks_by(hour => hour).map(same => (F64(same[0] * 60 + 30), F64(same.size)))
+    bars = read_panel(svg, band).bar_middles
+    expect bars.map(((minute, rate)) => (minute.round(), rate.round())) == expected
+  }
 }
