@@ -1,6 +1,7 @@
 // A plain log checker, written from the spec. It sees only the text of the logs, as a user's would,
 // and has to arrive at the same key.
 import time
+import ./bands { Band }
 import ./cabrillo
 
 // A QSO line's words.
@@ -138,6 +139,21 @@ test "asking for faults doesn't change the true contacts" {
   for id, log in before.logs {
     kept = after.logs[id].map(line => (line.minute, line.kilohertz, line.partner))
     expect log.all(line => kept.has((line.minute, line.kilohertz, line.partner)))
+  }
+}
+
+test "the finished logs' rates follow the contest's openings, give or take chance" {
+  made = generate(Request { seed: each(1, 2), stations: 100, contacts: 9900, faults: Counts {} })
+  lines = made.book.logs.flat_map(log => log)
+  for band in Band.all {
+    minutes = lines.filter(line => line.channel.band == band).map(line => line.minute)
+    for start in 0..2880 by 240 {
+      strength = List.filled_by(240, at => made.openings.strength(band, start + at)).sum()
+      expected = 9900.0 * F64(strength) / F64(made.openings.total_strength())
+      counted = F64(minutes.count(minute => start <= minute < start + 240)) / 2.0
+      four_deviations = 4.0 * expected.sqrt()
+      expect (counted - expected).abs() <= four_deviations + 1.0
+    }
   }
 }
 
