@@ -45,6 +45,11 @@ pub fn Openings.strength(self, band: Band, minute: Minute) -> Strength {
   @by_band[Int(band)][minute]
 }
 
+pub spec fn Openings.is_open(self, band: Band, minute: Int) -> Bool {
+  curve = @by_band.get(Int(band)) else return false
+  (curve.get(minute) else 0) > 0
+}
+
 pub fn Openings.total_strength(self) -> Int { @by_band.sum(curve => curve.sum()) }
 
 // `drift` and `fading` are from -1 to 1.

@@ -52,10 +52,21 @@ const prefixes = [
 
 const alphabet = "ABCDEFGHIJKLMNOPQRSTUVWXYZ"
 
-// Returns the stations in order of their calls, which are all different.
+pub spec fn have_different_calls(stations: [Station]) -> Bool {
+  every i in 0..stations.size {
+    every j in 0..i { stations[i].call != stations[j].call }
+  }
+}
+
+// Returns the stations in order of their calls.
 pub fn enter(count: Size, seed: u64) -> List<Station> {
+  claim result.size == count and have_different_calls(result)
+
   var rng = random.new(seed), calls = Set<Text>(), stations = List<Station>()
   for _ in 0..count {
+    invariant every station in stations { calls.has(station.call) }
+    invariant have_different_calls(stations)
+
     call = unused_call(calls, edit rng)
     calls.add(call)
     stations.push(Station { call, activity: draw_activity(edit rng), clock_error: rng.below(60) })

@@ -21,17 +21,36 @@ pub fn room_on_a_band(station_count: Size) -> i128 { pair_count(station_count) *
 // Returns the slots in order of time. Each falls on a band and minute with a chance that's
 // proportional to the opening there, and `room` is how many one band can hold.
 pub fn draw(openings: Openings, count: Size, room: i128, seed: u64) -> List<Slot> {
+  claim if count <= room { succeeds }
+  claim if succeeds { result.size == count }
+
+  // No slot is on a band that's closed at the time.
+  claim if succeeds {
+    every slot in result { openings.is_open(slot.band, slot.second / 60) }
+  }
+
   // There's a cell for each minute of each band.
   var running_totals = List<Int>(), total = 0
-  for band in Band.all {
+  for number, band in Band.all {
+    invariant running_totals.size == number * active_minutes
+    invariant are_running_totals(running_totals, openings)
+      and total == (running_totals.last() else 0)
+
     for minute in 0..active_minutes {
+      invariant running_totals.size == number * active_minutes + minute
+      invariant are_running_totals(running_totals, openings)
+        and total == (running_totals.last() else 0)
+
       total += openings.strength(band, minute)
       running_totals.push(total)
     }
   }
 
   var rng = random.new(seed), slots = List<Slot>(), used = List.filled(Band.all.size, 0)
-  for _ in 0..count {
+  for drawn in 0..count {
+    invariant every in_band in used { in_band <= drawn }
+    invariant every slot in slots { openings.is_open(slot.band, slot.second / 60) }
+
     ticket = rng.below(total)
     cell = running_totals.partition_point(running_total => running_total <= ticket)
     band = Band.all[cell / active_minutes]
@@ -42,4 +61,12 @@ pub fn draw(openings: Openings, count: Size, room: i128, seed: u64) -> List<Slot
 
   slots.sort_by_int(slot => slot.second)
   slots
+}
+
+// Each cell adds something only if its band is open in its minute.
+spec fn are_running_totals(totals: [Int], openings: Openings) -> Bool {
+  totals.size <= Band.all.size * active_minutes and every cell, total in totals {
+    total == (totals.get(cell - 1) else 0)
+      or openings.is_open(Band.all[cell / active_minutes], cell % active_minutes)
+  }
 }
