@@ -17,13 +17,13 @@ fn meeting_of(channel: Channel, a: Size, b: Size) -> Meeting {
   Meeting { channel, lower: min(a, b), higher: max(a, b) }
 }
 
-spec fn is_repeat(a: Contact, b: Contact) -> Bool {
+pub spec fn is_repeat(a: Contact, b: Contact) -> Bool {
   a.channel == b.channel
     and ((a.runner == b.runner and a.caller == b.caller)
       or (a.runner == b.caller and a.caller == b.runner))
 }
 
-spec fn has_no_repeat(contacts: [Contact]) -> Bool {
+pub spec fn has_no_repeat(contacts: [Contact]) -> Bool {
   every i in 0..contacts.size {
     every j in 0..i { not is_repeat(contacts[i], contacts[j]) }
   }

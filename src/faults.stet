@@ -1,7 +1,7 @@
 // Injects the faults that were asked for.
 import random
 import ./bands { Channel }
-import ./contacts { Contact }
+import ./contacts { Contact, has_no_repeat, is_repeat }
 import ./logbook { Logbook }
 import ./miscopy
 import ./stations { Station }
@@ -19,10 +19,10 @@ pub data Counts { duplicates: Size = 0, misheard_calls: Size = 0, wrong_serials:
 // of a contact whose call was misheard wouldn't look like a duplicate in that log.
 pub data TooManyFaults { faults: Int }
 
-type Mistake = in_call | in_serial
+pub fn Counts.total(self) -> Int { @duplicates + @misheard_calls + @wrong_serials }
 
-// A contact, and what one of its two stations will get wrong.
-data Planned { contact: Contact, mistake: Mistake? = none }
+// A contact, which may be a duplicate or have something that one of its stations will get wrong.
+data Planned { contact: Contact, fault: Fault? = none }
 
 // Writes the true contacts in the stations' logs, along with the faults.
 pub fn log_with_faults(
@@ -36,19 +36,55 @@ pub fn log_with_faults(
   for planned in plan(contacts, stations.size, counts, edit rng) {
     contact = planned.contact
     book.record(contact)
-    mistake = planned.mistake else continue
+    if planned.fault is none | some(:duplicate) { continue }
     id = if rng.chance(0.5) { contact.runner } else { contact.caller }
     at = book.logs[id].size - 1
-    match mistake {
-      :in_call => ears.mishear(edit book, id, at, edit rng)
-      :in_serial => {
-        sent = book.true_serial(book.logs[id][at])
-        book.miscopy_serial(id, at, miscopy.wrong_serial(sent, contact.channel.mode, edit rng))
-      }
+    if planned.fault == :misheard_call {
+      ears.mishear(edit book, id, at, edit rng)
+    } else {
+      sent = book.true_serial(book.logs[id][at])
+      book.miscopy_serial(id, at, miscopy.wrong_serial(sent, contact.channel.mode, edit rng))
     }
   }
 
   book
+}
+
+// Two stations only meet twice on a channel for one duplicate of a contact that has no fault.
+spec fn keeps_faults_apart(planned: [Planned]) -> Bool {
+  every i in 0..planned.size {
+    every j in 0..i { are_apart(planned[i], planned[j]) }
+  }
+}
+
+spec fn are_apart(a: Planned, b: Planned) -> Bool {
+  not is_repeat(a.contact, b.contact)
+    or (a.fault is none and b.fault == :duplicate)
+    or (b.fault is none and a.fault == :duplicate)
+}
+
+// A dupe is made during a later contact of the same runner on the channel, or at once if none is.
+pub spec fn is_dupe_of(contacts: [Contact], original: Contact, dupe: Contact) -> Bool {
+  if any other in contacts { is_later_run(original, other) } {
+    any other in contacts {
+      is_later_run(original, other)
+        and dupe == Contact { ..original, second: other.second, kilohertz: other.kilohertz }
+    }
+  } else {
+    dupe == original
+  }
+}
+
+spec fn is_later_run(original: Contact, other: Contact) -> Bool {
+  other.runner == original.runner
+    and other.channel == original.channel
+    and other.second > original.second
+}
+
+pub spec fn is_true_or_dupe(contacts: [Contact], contact: Contact) -> Bool {
+  any original in contacts {
+    contact == original or is_dupe_of(contacts, original, contact)
+  }
 }
 
 // Returns the true contacts and their duplicates, in order of time.
@@ -58,19 +94,60 @@ fn plan(
   counts: Counts,
   edit rng: random.Rng,
 ) -> List<Planned> {
-  total = counts.duplicates + counts.misheard_calls + counts.wrong_serials
+  claim fails == (counts.total() > contacts.size)
+  claim if succeeds { result.size == contacts.size + counts.duplicates }
+  claim if succeeds {
+    every contact in contacts {
+      any item in result { item.contact == contact }
+    }
+  }
+
+  claim if succeeds {
+    every item in result { is_true_or_dupe(contacts, item.contact) }
+  }
+
+  claim if succeeds and has_no_repeat(contacts) { keeps_faults_apart(result) }
+  claim if succeeds {
+    every i in 0..result.size {
+      every j in 0..i { result[j].contact.second <= result[i].contact.second }
+    }
+  }
+
+  total = counts.total()
   if total > contacts.size { fail TooManyFaults { faults: total } }
 
   var planned = contacts.map(contact => Planned { contact })
   chosen = rng.sample(List.filled_by(contacts.size, at => at), total)
-  for at in chosen.first_items(counts.misheard_calls) { planned[at].mistake = :in_call }
-  for at in chosen.last_items(counts.wrong_serials) { planned[at].mistake = :in_serial }
-  repeated = chosen[counts.misheard_calls..total - counts.wrong_serials]
+  prove every i in 0..chosen.size {
+    every j in 0..i { chosen[i] != chosen[j] }
+  }
 
-  var runs = List.filled(station_count, List<Size>())
-  for at, contact in contacts { runs[contact.runner].push(at) }
-  for at in repeated {
-    planned.push(Planned { contact: repeat(contacts, at, runs[contacts[at].runner], edit rng) })
+  (first_repeated, end_of_repeated) = (counts.misheard_calls, total - counts.wrong_serials)
+  for n, at in chosen {
+    invariant planned.size == contacts.size
+    invariant every i, item in planned { item.contact == contacts[i] }
+    invariant every i in first_repeated..end_of_repeated { planned[chosen[i]].fault is none }
+
+    if n < first_repeated { planned[at].fault = :misheard_call }
+    if n >= end_of_repeated { planned[at].fault = :wrong_serial }
+  }
+
+  runs = runs_by_station(contacts, station_count)
+  repeated = chosen[first_repeated..end_of_repeated]
+  for n, at in repeated {
+    invariant planned.size == contacts.size + n
+    invariant every i, contact in contacts { planned[i].contact == contact }
+    invariant every other in repeated { planned[other].fault is none }
+    invariant every i in 0..n {
+      planned[contacts.size + i].fault == :duplicate
+        and is_repeat(planned[contacts.size + i].contact, contacts[repeated[i]])
+    }
+
+    invariant every item in planned { is_true_or_dupe(contacts, item.contact) }
+    invariant if has_no_repeat(contacts) { keeps_faults_apart(planned) }
+
+    contact = repeat(contacts, contacts[at], runs[contacts[at].runner], edit rng)
+    planned.push(Planned { contact, fault: :duplicate })
   }
 
   // The sort is stable, so a duplicate stays after the contact that it repeats.
@@ -78,15 +155,38 @@ fn plan(
   planned
 }
 
+spec fn are_runs_of(contacts: [Contact], runner: Int, runs: [Size]) -> Bool {
+  every at: Size {
+    runs.has(at) == (contacts.get(at) is some(contact) and contact.runner == runner)
+  }
+}
+
+// Returns, for each station, the positions of the contacts in which it held the frequency.
+fn runs_by_station(contacts: [Contact], station_count: Size) -> List<List<Size>> {
+  claim every id, runs in result { are_runs_of(contacts, id, runs) }
+
+  var runs = List.filled(station_count, List<Size>())
+  for at, contact in contacts {
+    invariant every id, own in runs { are_runs_of(contacts[..at], id, own) }
+
+    runs[contact.runner].push(at)
+  }
+
+  runs
+}
+
 // The caller forgets the contact, and calls again at some later time when the runner is on that
-// channel. If there's no such time, it calls again at once. `runs` are the runner's contacts.
-fn repeat(contacts: [Contact], at: Size, runs: [Size], edit rng: random.Rng) -> Contact {
-  original = contacts[at]
+// channel. If there's no such time, it calls again at once.
+fn repeat(contacts: [Contact], original: Contact, runs: [Size], edit rng: random.Rng) -> Contact {
+  proved require are_runs_of(contacts, original.runner, runs)
+  claim is_dupe_of(contacts, original, result) and is_repeat(original, result)
+
   later = runs.filter(other => {
     contacts[other].second > original.second and contacts[other].channel == original.channel
   })
 
-  occasion = contacts[rng.choice(later) else at]
+  prove every at, other in contacts { later.has(at) == is_later_run(original, other) }
+  occasion = contacts[rng.choice(later) else return original]
   Contact { ..original, second: occasion.second, kilohertz: occasion.kilohertz }
 }
 
