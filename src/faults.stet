@@ -4,6 +4,7 @@ import ./bands { Channel }
 import ./contacts { Contact, has_no_repeat, is_repeat }
 import ./logbook { Logbook }
 import ./miscopy
+import ./rules { is_dupe_of, is_later_run, is_true_or_dupe }
 import ./stations { Station }
 
 pub table Fault | label: Str {
@@ -31,9 +32,23 @@ pub fn log_with_faults(
   counts: Counts,
   seed: u64,
 ) -> Logbook {
+  claim fails == (counts.total() > contacts.size)
+  claim if succeeds { result.stations == stations }
+  claim if succeeds {
+    result.logs.sum(log => log.size) == 2 * (contacts.size + counts.duplicates)
+  }
+
+  claim if succeeds { rules.has_every_contact(result, contacts) }
+  claim if succeeds { rules.has_no_other_line(result, contacts) }
+  claim if succeeds { rules.is_in_order_of_time(result) }
+
   var rng = random.new(seed), book = Logbook.new(stations)
   var ears = Ears { true_calls: Set.of(stations.map(station => station.call)) }
-  for planned in plan(contacts, stations.size, counts, edit rng) {
+  schedule = plan(contacts, stations.size, counts, edit rng)
+  for done, planned in schedule {
+    invariant book.stations == stations and book.recorded.size == done
+    invariant every number, recorded in book.recorded { recorded == schedule[number].contact }
+
     contact = planned.contact
     book.record(contact)
     if planned.fault is none | some(:duplicate) { continue }
@@ -61,30 +76,6 @@ spec fn are_apart(a: Planned, b: Planned) -> Bool {
   not is_repeat(a.contact, b.contact)
     or (a.fault is none and b.fault == :duplicate)
     or (b.fault is none and a.fault == :duplicate)
-}
-
-// A dupe is made during a later contact of the same runner on the channel, or at once if none is.
-pub spec fn is_dupe_of(contacts: [Contact], original: Contact, dupe: Contact) -> Bool {
-  if any other in contacts { is_later_run(original, other) } {
-    any other in contacts {
-      is_later_run(original, other)
-        and dupe == Contact { ..original, second: other.second, kilohertz: other.kilohertz }
-    }
-  } else {
-    dupe == original
-  }
-}
-
-spec fn is_later_run(original: Contact, other: Contact) -> Bool {
-  other.runner == original.runner
-    and other.channel == original.channel
-    and other.second > original.second
-}
-
-pub spec fn is_true_or_dupe(contacts: [Contact], contact: Contact) -> Bool {
-  any original in contacts {
-    contact == original or is_dupe_of(contacts, original, contact)
-  }
 }
 
 // Returns the true contacts and their duplicates, in order of time.

@@ -16,9 +16,16 @@ pub data Line {
   // Where the other side of the contact is: its station, and the position in that station's log.
   partner: Size,
   partner_at: Size,
+
+  // The contact's position among all that the logbook has recorded.
+  number: ProofOnly<Size> = proof_only(0),
 }
 
-pub type Logbook { pub readonly stations: List<Station>, pub readonly logs: List<List<Line>> }
+pub type Logbook {
+  pub readonly stations: List<Station>,
+  pub readonly logs: List<List<Line>>,
+  pub readonly recorded: ProofOnly<List<Contact>> = proof_only([]),
+}
   claim @logs.size == @stations.size
 
   // Serial numbers start at 1 and rise by one.
@@ -36,6 +43,35 @@ pub type Logbook { pub readonly stations: List<Station>, pub readonly logs: List
     every line in log { is_true_or_near(@stations, line) }
   }
 
+  // The logs have two lines for each recorded contact, in the order that they were recorded.
+  claim @logs.sum(log => log.size) == 2 * @recorded.size
+  claim every id, log in @logs {
+    every line in log {
+      line.number < @recorded.size and is_line_of(@stations, id, line, @recorded[line.number])
+    }
+  }
+
+  claim every number, contact in @recorded {
+    contact.runner < @logs.size and any line in @logs[contact.runner] { line.number == number }
+  }
+
+  claim every log in @logs {
+    every i in 0..log.size {
+      every j in 0..i { log[j].number < log[i].number }
+    }
+  }
+
+// The line is one station's side of the contact, at the time on that station's clock.
+pub spec fn is_line_of(stations: [Station], id: Int, line: Line, contact: Contact) -> Bool {
+  opaque
+  station = stations.get(id) else return false
+  ((id == contact.runner and line.partner == contact.caller)
+      or (id == contact.caller and line.partner == contact.runner))
+    and line.channel == contact.channel
+    and line.kilohertz == contact.kilohertz
+    and line.minute == (contact.second + station.clock_error) / 60
+}
+
 spec fn is_true_or_near(stations: [Station], line: Line) -> Bool {
   partner = stations.get(line.partner) else return false
   line.call == partner.call or differs_by_one_character(partner.call, line.call)
@@ -47,12 +83,19 @@ spec fn is_confirmed(logs: [List<Line>], id: Int, at: Int, line: Line) -> Bool {
   other = logs[line.partner][line.partner_at]
   other.partner == id
     and other.partner_at == at
+    and other.number == line.number
     and other.channel == line.channel
     and -1 <= other.minute - line.minute <= 1
 }
 
 pub fn Logbook.new(take stations: List<Station>) -> Logbook {
   Logbook { logs: List.filled(stations.size, List<Line>()), stations }
+}
+
+// Returns the other station's line for the same contact.
+pub spec fn Logbook.other_side(self, line: Line) -> Line {
+  log = @logs.get(line.partner) else return line
+  log.get(line.partner_at) else line
 }
 
 // Returns the call of the station that was really worked.
@@ -62,6 +105,8 @@ pub fn Logbook.true_call(self, line: Line) -> Str { @stations[line.partner].call
 pub fn Logbook.true_serial(self, line: Line) -> Size { @logs[line.partner][line.partner_at].sent }
 
 pub fn Logbook.record(edit self, contact: Contact) {
+  proved require @recorded.size <= Size.largest()
+
   // Each station logs the other's call and serial correctly, and no other line changes.
   claim has_new_line(old self, self, contact.runner, contact.caller, contact.channel)
   claim has_new_line(old self, self, contact.caller, contact.runner, contact.channel)
@@ -69,10 +114,15 @@ pub fn Logbook.record(edit self, contact: Contact) {
     id == contact.runner or id == contact.caller or log == (old @logs)[id]
   }
 
+  claim @stations == old @stations and @recorded == old @recorded + [contact]
+
   runner_line = @next_line(contact, contact.runner, contact.caller)
   caller_line = @next_line(contact, contact.caller, contact.runner)
+  prove is_line_of(@stations, contact.runner, runner_line, contact)
+  prove is_line_of(@stations, contact.caller, caller_line, contact)
   @logs[contact.runner].push(runner_line)
   @logs[contact.caller].push(caller_line)
+  @recorded = proof_only(@recorded + [contact])
 }
 
 spec fn has_new_line(before: Logbook, after: Logbook, id: Int, partner: Int, on: Channel) -> Bool {
@@ -86,6 +136,8 @@ spec fn has_new_line(before: Logbook, after: Logbook, id: Int, partner: Int, on:
 }
 
 fn Logbook.next_line(self, contact: Contact, id: Size, partner: Size) -> Line {
+  proved require @recorded.size <= Size.largest()
+
   Line {
     minute: (contact.second + @stations[id].clock_error) / 60,
     channel: contact.channel,
@@ -95,6 +147,7 @@ fn Logbook.next_line(self, contact: Contact, id: Size, partner: Size) -> Line {
     received: @logs[partner].size + 1,
     partner,
     partner_at: @logs[partner].size,
+    number: proof_only(@recorded.size),
   }
 }
 
