@@ -58,17 +58,24 @@ fn is_same_contact(a: Qso, b: Qso, calls: [Text]) -> Bool {
     and (a.minute() - b.minute()).abs() <= 1
 }
 
+fn has_a_mistake(a: Qso, b: Qso) -> Bool {
+  (a.call, a.received, b.call, b.received) != (b.own, b.sent, a.own, a.sent)
+}
+
 // Checks the rules about the logs, and returns the rows that their key should have.
 fn check_logs(calls: [Text], logs: [List<Qso>]) -> List<Text> {
   everything = logs.flat_map(log => log)
   var rows = List<Text>()
   for id, log in logs {
     expect log.map(qso => qso.minute()).is_sorted()
+    var had_a_mistake = Map<(Text, Text, Text), List<Bool>>()
     for at, qso in log {
       expect qso.own == calls[id] and qso.call != qso.own and number(qso.sent) == at + 1
       matches = everything.filter(other => is_same_contact(qso, other, calls))
       expect matches.size == 1
       other = matches[0]
+      had_a_mistake.get_or_insert((other.own, qso.band, qso.mode), [])
+        .push(has_a_mistake(qso, other))
 
       row = "{qso.own},{qso.sent},{qso.date},{qso.time},{qso.band},{qso.mode},{qso.call}"
       repeated = log[..at].first_where(earlier => {
@@ -79,6 +86,9 @@ fn check_logs(calls: [Text], logs: [List<Qso>]) -> List<Text> {
       if qso.call != other.own { rows.push("{row},misheard_call,{qso.call},{other.own},") }
       if qso.received != other.sent { rows.push("{row},wrong_serial,{qso.received},{other.sent},") }
     }
+
+    // A contact is repeated once at most, and then has no mistake either time.
+    expect had_a_mistake.all((_, meetings) => meetings.size == 1 or meetings == [false, false])
   }
 
   rows

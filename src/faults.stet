@@ -1,11 +1,13 @@
 // Injects the faults that were asked for.
+part proofs/faults
+
 import random
 import ./bands { Channel }
 import ./contacts { Contact, has_no_repeat, is_repeat }
-import ./logbook { Logbook }
+import ./logbook { Line, Logbook }
 import ./miscopy
-import ./rules { is_dupe_of, is_later_run, is_true_or_dupe }
-import ./stations { Station }
+import ./rules { is_dupe_of, is_later_run, is_misheard, is_true_or_dupe }
+import ./stations { Station, have_different_calls }
 
 pub table Fault | label: Str {
   duplicate     | "dupe"
@@ -41,28 +43,74 @@ pub fn log_with_faults(
   claim if succeeds { rules.has_every_contact(result, contacts) }
   claim if succeeds { rules.has_no_other_line(result, contacts) }
   claim if succeeds { rules.is_in_order_of_time(result) }
+  claim if succeeds { rules.has_no_borrowed_call(result) }
+  claim if succeeds and has_no_repeat(contacts) { rules.has_one_fault_per_contact(result) }
+  claim if succeeds and have_different_calls(stations) { rules.has_no_false_dupe(result) }
 
-  var rng = random.new(seed), book = Logbook.new(stations)
-  var ears = Ears { true_calls: Set.of(stations.map(station => station.call)) }
+  var rng = random.new(seed)
   schedule = plan(contacts, stations.size, counts, edit rng)
+  book = write_logs(stations, schedule, edit rng)
+  proof contacts_reach_the_logs(book, schedule, contacts)
+  proof faults_stay_apart(book, schedule)
+  book
+}
+
+fn write_logs(stations: [Station], schedule: [Planned], edit rng: random.Rng) -> Logbook {
+  claim result.stations == stations and has_recorded(result, schedule)
+  claim has_only_planned_mistakes(result, schedule)
+  claim rules.has_no_borrowed_call(result)
+  claim if have_different_calls(stations) { rules.has_no_false_dupe(result) }
+
+  var book = Logbook.new(stations)
+  var ears = Ears { true_calls: Set.of(stations.map(station => station.call)) }
   for done, planned in schedule {
-    invariant book.stations == stations and book.recorded.size == done
-    invariant every number, recorded in book.recorded { recorded == schedule[number].contact }
+    invariant book.stations == stations and has_recorded(book, schedule[..done])
+    invariant has_only_planned_mistakes(book, schedule)
+    invariant ears.knows_every_call(book)
+    invariant ears.remembers(book)
 
     contact = planned.contact
+    spec before = book
     book.record(contact)
+    proof recording_makes_no_mistake(before, book, schedule, ears)
     if planned.fault is none | some(:duplicate) { continue }
     id = if rng.chance(0.5) { contact.runner } else { contact.caller }
     at = book.logs[id].size - 1
+    prove book.logs[id][at].number == done and rules.mistakes_in(book, book.logs[id][at]) == 0
+    spec faultless = book
     if planned.fault == :misheard_call {
       ears.mishear(edit book, id, at, edit rng)
+      proof one_mistake_is_planned(faultless, book, id, at, schedule)
     } else {
       sent = book.true_serial(book.logs[id][at])
       book.miscopy_serial(id, at, miscopy.wrong_serial(sent, contact.channel.mode, edit rng))
+      proof one_mistake_is_planned(faultless, book, id, at, schedule)
     }
   }
 
+  proof calls_stay_apart(book, ears)
   book
+}
+
+spec fn has_recorded(book: Logbook, schedule: [Planned]) -> Bool {
+  book.recorded.size == schedule.size
+    and every number, planned in schedule { book.recorded[number] == planned.contact }
+}
+
+// A mistake is on a contact that was planned to have one of that kind, and on one side of it.
+spec fn has_only_planned_mistakes(book: Logbook, schedule: [Planned]) -> Bool {
+  every log in book.logs {
+    every line in log { is_as_planned(book, schedule, line) }
+  }
+}
+
+spec fn is_as_planned(book: Logbook, schedule: [Planned], line: Line) -> Bool {
+  planned = schedule.get(line.number) else return false
+  other = book.other_side(line)
+  (not is_misheard(book, line)
+      or (planned.fault == :misheard_call and not is_misheard(book, other)))
+    and (line.received == other.sent
+      or (planned.fault == :wrong_serial and other.received == line.sent))
 }
 
 // Two stations only meet twice on a channel for one duplicate of a contact that has no fault.
@@ -185,7 +233,30 @@ fn repeat(contacts: [Contact], original: Contact, runs: [Size], edit rng: random
 // one channel. Either could make a duplicate that nobody asked for.
 type Ears { true_calls: Set<Text>, misheard: Set<(Size, Channel, Text)> = Set() }
 
+spec fn Ears.knows_every_call(self, book: Logbook) -> Bool {
+  every station in book.stations { @true_calls.has(station.call) }
+}
+
+// Every misheard call is remembered, is nobody's, and is in its log once for its channel.
+spec fn Ears.remembers(self, book: Logbook) -> Bool {
+  every id, log in book.logs {
+    every i, line in log {
+      not is_misheard(book, line)
+        or (@misheard.has((id, line.channel, line.call))
+          and not @true_calls.has(line.call)
+          and every j, other in log {
+            j == i or other.call != line.call or other.channel != line.channel
+          })
+    }
+  }
+}
+
 fn Ears.mishear(edit self, edit book: Logbook, id: Size, at: Size, edit rng: random.Rng) {
+  proved require @knows_every_call(book), @remembers(book)
+  claim @knows_every_call(book) and @remembers(book)
+  claim book.differs_only_at(old book, id, at)
+  claim book.logs[id][at].received == (old book).logs[id][at].received
+
   line = book.logs[id][at]
   channel = line.channel
   heard = miscopy.mishear(

@@ -114,7 +114,7 @@ pub fn Logbook.record(edit self, contact: Contact) {
     id == contact.runner or id == contact.caller or log == (old @logs)[id]
   }
 
-  claim @stations == old @stations and @recorded == old @recorded + [contact]
+  claim @recorded == old @recorded + [contact] and @is_extension_of(old self)
 
   runner_line = @next_line(contact, contact.runner, contact.caller)
   caller_line = @next_line(contact, contact.caller, contact.runner)
@@ -123,6 +123,43 @@ pub fn Logbook.record(edit self, contact: Contact) {
   @logs[contact.runner].push(runner_line)
   @logs[contact.caller].push(caller_line)
   @recorded = proof_only(@recorded + [contact])
+}
+
+// The earlier lines are as they were, and the new ones are copied correctly.
+pub spec fn Logbook.is_extension_of(self, earlier: Logbook) -> Bool {
+  @stations == earlier.stations and every id, log in @logs {
+    earlier.logs[id].size <= log.size and every at, line in log {
+      if at < earlier.logs[id].size {
+        line == earlier.logs[id][at]
+      } else {
+        line.call == @stations.get(line.partner)?.call and line.received == line.partner_at + 1
+      }
+    }
+  }
+}
+
+// Nothing has changed but what one line has for the other station's call and serial.
+pub spec fn Logbook.differs_only_at(
+  self,
+  earlier: Logbook,
+  changed_id: Int,
+  changed_at: Int,
+) -> Bool {
+  @stations == earlier.stations
+    and @recorded == earlier.recorded
+    and 0 <= changed_id < @logs.size
+    and 0 <= changed_at < @logs[changed_id].size
+    and every id, log in @logs {
+      earlier.logs[id].size == log.size and every at, line in log {
+        was = earlier.logs[id][at]
+        line
+          == if id == changed_id and at == changed_at {
+            Line { ..was, call: line.call, received: line.received }
+          } else {
+            was
+          }
+      }
+    }
 }
 
 spec fn has_new_line(before: Logbook, after: Logbook, id: Int, partner: Int, on: Channel) -> Bool {
@@ -154,10 +191,15 @@ fn Logbook.next_line(self, contact: Contact, id: Size, partner: Size) -> Line {
 pub fn Logbook.mishear(edit self, id: Size, at: Size, take heard: Text) {
   require id < @logs.size, at < @logs[id].size
   proved require differs_by_one_character(@stations[@logs[id][at].partner].call, heard)
+  claim @differs_only_at(old self, id, at)
+  claim @logs[id][at] == Line { ..(old @logs)[id][at], call: heard }
 
   @logs[id][at].call = heard
 }
 
 pub fn Logbook.miscopy_serial(edit self, id: Size, at: Size, heard: Size) {
+  claim @differs_only_at(old self, id, at)
+  claim @logs[id][at] == Line { ..(old @logs)[id][at], received: heard }
+
   @logs[id][at].received = heard
 }

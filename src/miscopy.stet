@@ -23,6 +23,7 @@ spec fn differs_only_at(a: Str, b: Str, at: Int) -> Bool {
 // Returns a call that `is_usable` accepts. It's a likely mistake, unless all of those are refused.
 pub fn mishear(call: Str, mode: Mode, is_usable: fn(Str) -> Bool, edit rng: random.Rng) -> Text {
   claim differs_by_one_character(call, result)
+  claim is_usable(result)
 
   for groups in [confusions(mode), any_confusion] {
     var swaps = swaps_in(call, groups)

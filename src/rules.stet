@@ -1,6 +1,6 @@
 // The rules about a finished contest's logs, as terms for claims.
 import ./contacts { Contact }
-import ./logbook { Logbook, is_line_of }
+import ./logbook { Line, Logbook, is_line_of }
 
 // Every true contact is in both logs, with its band, mode and frequency, at each station's time.
 pub spec fn has_every_contact(book: Logbook, contacts: [Contact]) -> Bool {
@@ -30,6 +30,58 @@ pub spec fn is_in_order_of_time(book: Logbook) -> Bool {
   every log in book.logs {
     every at in 1..log.size { log[at - 1].minute <= log[at].minute }
   }
+}
+
+// A call that isn't the true one belongs to no station.
+pub spec fn has_no_borrowed_call(book: Logbook) -> Bool {
+  every log in book.logs {
+    every line in log {
+      not is_misheard(book, line) or every station in book.stations { station.call != line.call }
+    }
+  }
+}
+
+// No fault can hide another. A contact's two lines have one mistake between them at most, and one
+// that's repeated has none, and is repeated once.
+pub spec fn has_one_fault_per_contact(book: Logbook) -> Bool {
+  every log in book.logs {
+    every i, line in log {
+      mistakes_in(book, line) <= 1 and every j in 0..i {
+        not is_same_meeting(line, log[j])
+          or (mistakes_in(book, line) == 0
+            and mistakes_in(book, log[j]) == 0
+            and every k in 0..j { not is_same_meeting(line, log[k]) })
+      }
+    }
+  }
+}
+
+// A log only has a call twice on a band and mode if that station was really worked twice.
+pub spec fn has_no_false_dupe(book: Logbook) -> Bool {
+  every log in book.logs {
+    every i, line in log {
+      every j in 0..i {
+        line.call != log[j].call or line.channel != log[j].channel or line.partner == log[j].partner
+      }
+    }
+  }
+}
+
+pub spec fn is_same_meeting(a: Line, b: Line) -> Bool {
+  a.partner == b.partner and a.channel == b.channel
+}
+
+// Counts the misheard calls and wrong serials on both sides of the line's contact.
+pub spec fn mistakes_in(book: Logbook, line: Line) -> Int {
+  other = book.other_side(line)
+  Int(is_misheard(book, line))
+    + Int(is_misheard(book, other))
+    + Int(line.received != other.sent)
+    + Int(other.received != line.sent)
+}
+
+pub spec fn is_misheard(book: Logbook, line: Line) -> Bool {
+  book.stations.get(line.partner) is some(partner) and line.call != partner.call
 }
 
 // A dupe is made during a later contact of the same runner on the channel, or at once if none is.
