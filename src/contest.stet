@@ -1,10 +1,11 @@
 // Generates a whole contest from a seed.
 import random
-import ./contacts
+import ./contacts { Contact }
 import ./faults { Counts, Fault }
 import ./key { Finding }
 import ./logbook { Logbook }
 import ./openings { Openings }
+import ./rules
 import ./stations
 import ./traffic
 
@@ -12,20 +13,54 @@ pub type StationCount = u32 where it >= 2
 
 pub data Request { seed: u64, stations: StationCount, contacts: Size, faults: Counts }
 
-pub data Contest {
-  openings: Openings,
-  book: Logbook,
-  findings: List<List<Finding>>,  // The faults in each log.
+pub type Contest {
+  pub readonly openings: Openings,
+  pub readonly book: Logbook,
+  pub readonly findings: List<List<Finding>>,  // The faults in each log.
+  true_contacts: ProofOnly<List<Contact>>,
 }
+  // The findings are the faults of these very logs.
+  claim key.is_key_to(@book, @findings)
+
+  // No true contact repeats another. Each is in both logs, which have nothing else but dupes.
+  claim contacts.has_no_repeat(@true_contacts)
+  claim rules.has_every_contact(@book, @true_contacts)
+  claim rules.has_no_other_line(@book, @true_contacts)
+  claim rules.is_in_order_of_time(@book)
+
+  // No fault hides another, or makes one that wasn't meant.
+  claim stations.have_different_calls(@book.stations)
+  claim rules.has_one_fault_per_contact(@book)
+  claim rules.has_no_borrowed_call(@book)
+  claim rules.has_no_false_dupe(@book)
+
+  // Nobody logs a contact on a band that these openings have closed.
+  claim rules.uses_only_open_bands(@book, @openings)
 
 const usual_log_size = 300
 
 // A small contest gets as many contacts as one band can hold, which fits whatever the seed.
 pub fn usual_contact_count(station_count: StationCount) -> Size {
+  claim result <= traffic.room_on_a_band(station_count)
+
   Size(min(i128(station_count) * usual_log_size / 2, traffic.room_on_a_band(station_count)))
 }
 
 pub fn generate(request: Request) -> Contest {
+  // A request that one band could hold is refused only for having more faults than contacts.
+  claim if request.contacts <= traffic.room_on_a_band(request.stations) {
+    fails == (request.faults.total() > request.contacts)
+  }
+
+  claim if succeeds { result.book.stations.size == request.stations }
+  claim if succeeds { result.true_contacts.size == request.contacts }
+  claim if succeeds {
+    result.book.logs.sum(log => log.size) == 2 * (request.contacts + request.faults.duplicates)
+  }
+
+  // This one holds because it's checked on every call.
+  claim if succeeds { is_as_requested(result.findings, request.faults) }
+
   // Each stage has its own seed, so that changing one option disturbs no earlier stage.
   var seeds = random.new(request.seed)
   openings = Openings.new(seeds.next())
@@ -37,7 +72,27 @@ pub fn generate(request: Request) -> Contest {
 
   findings = List.filled_by(book.logs.size, id => key.findings_in(book, id))
   if not is_as_requested(findings, request.faults) { panic("the logs have an unintended fault") }
-  Contest { openings, book, findings }
+  proof dupes_use_open_bands(book, true_contacts, openings)
+  Contest { openings, book, findings, true_contacts: proof_only(true_contacts) }
+}
+
+// Asking for faults leaves the seed's stations, openings and true contacts as they were.
+pub proof fn faults_change_nothing_else(request: Request, other_faults: Counts) {
+  claim if generate(request) returns one
+      and generate(Request { ..request, faults: other_faults }) returns other {
+    one.book.stations == other.book.stations
+      and one.openings == other.openings
+      and one.true_contacts == other.true_contacts
+  }
+}
+
+proof fn dupes_use_open_bands(book: Logbook, true_contacts: [Contact], openings: Openings) {
+  require rules.has_no_other_line(book, true_contacts)
+  require every contact in true_contacts {
+    openings.is_open(contact.channel.band, contact.second / 60)
+  }
+
+  claim rules.uses_only_open_bands(book, openings)
 }
 
 fn is_as_requested(findings: [List<Finding>], counts: Counts) -> Bool {

@@ -29,13 +29,20 @@ spec fn has_no_repeat(findings: [Finding]) -> Bool {
   }
 }
 
-pub fn findings_in(book: Logbook, id: Size) -> List<Finding> {
-  // Every fault in the log is listed once, and nothing else is.
-  claim every at: Size, fault: Fault {
-    result.has(Finding { at, fault }) == has_fault(book, id, at, fault)
+// Every fault in the log is listed once, and nothing else is.
+spec fn lists_faults_of(book: Logbook, id: Int, findings: [Finding]) -> Bool {
+  has_no_repeat(findings) and every at: Size, fault: Fault {
+    findings.has(Finding { at, fault }) == has_fault(book, id, at, fault)
   }
+}
 
-  claim has_no_repeat(result)
+pub spec fn is_key_to(book: Logbook, findings: [List<Finding>]) -> Bool {
+  findings.size == book.logs.size
+    and every id, in_log in findings { lists_faults_of(book, id, in_log) }
+}
+
+pub fn findings_in(book: Logbook, id: Size) -> List<Finding> {
+  claim lists_faults_of(book, id, result)
 
   log = book.logs[id]
   var findings = List<Finding>(), worked = Set<(Text, Channel)>()
@@ -63,8 +70,10 @@ pub fn findings_in(book: Logbook, id: Size) -> List<Finding> {
 
 const header = "log,serial,date,time,band,mode,call,fault,logged,correct,repeats"
 
-// `findings` has a list for each log. No cell can hold a comma or a quote.
+// No cell can hold a comma or a quote.
 pub fn csv_text(book: Logbook, findings: [List<Finding>], start: Saturday) -> Text {
+  proved require is_key_to(book, findings)
+
   var text = "{header}\n"
   for id, log in book.logs {
     for finding in findings[id] {

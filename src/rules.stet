@@ -1,6 +1,7 @@
 // The rules about a finished contest's logs, as terms for claims.
 import ./contacts { Contact }
 import ./logbook { Line, Logbook, is_line_of }
+import ./openings { Openings }
 
 // Every true contact is in both logs, with its band, mode and frequency, at each station's time.
 pub spec fn has_every_contact(book: Logbook, contacts: [Contact]) -> Bool {
@@ -29,6 +30,16 @@ pub spec fn has_no_other_line(book: Logbook, contacts: [Contact]) -> Bool {
 pub spec fn is_in_order_of_time(book: Logbook) -> Bool {
   every log in book.logs {
     every at in 1..log.size { log[at - 1].minute <= log[at].minute }
+  }
+}
+
+// A fast clock can put a line in the minute after the one that it was made in.
+pub spec fn uses_only_open_bands(book: Logbook, openings: Openings) -> Bool {
+  every log in book.logs {
+    every line in log {
+      openings.is_open(line.channel.band, line.minute)
+        or openings.is_open(line.channel.band, line.minute - 1)
+    }
   }
 }
 
