@@ -26,6 +26,7 @@ pub type Contest {
   claim contacts.has_no_repeat(@true_contacts)
   claim rules.has_every_contact(@book, @true_contacts)
   claim rules.has_no_other_line(@book, @true_contacts)
+  claim rules.has_dupes_on_time(@book, @true_contacts)
   claim rules.is_in_order_of_time(@book)
 
   // No fault hides another, or makes one that wasn't meant.

@@ -45,13 +45,15 @@ pub fn log_with_faults(
   claim if succeeds { rules.is_in_order_of_time(result) }
   claim if succeeds { rules.has_no_borrowed_call(result) }
   claim if succeeds and has_no_repeat(contacts) { rules.has_one_fault_per_contact(result) }
+  claim if succeeds and has_no_repeat(contacts) { rules.has_dupes_on_time(result, contacts) }
   claim if succeeds and have_different_calls(stations) { rules.has_no_false_dupe(result) }
 
   var rng = random.new(seed)
   schedule = plan(contacts, stations.size, counts, edit rng)
   book = write_logs(stations, schedule, edit rng)
   proof contacts_reach_the_logs(book, schedule, contacts)
-  proof faults_stay_apart(book, schedule)
+  proof faults_stay_apart(book, schedule, contacts)
+  proof dupes_are_on_time(book, schedule, contacts)
   book
 }
 
@@ -114,16 +116,27 @@ spec fn is_as_planned(book: Logbook, schedule: [Planned], line: Line) -> Bool {
 }
 
 // Two stations only meet twice on a channel for one duplicate of a contact that has no fault.
-spec fn keeps_faults_apart(planned: [Planned]) -> Bool {
+spec fn keeps_faults_apart(contacts: [Contact], planned: [Planned]) -> Bool {
   every i in 0..planned.size {
-    every j in 0..i { are_apart(planned[i], planned[j]) }
+    every j in 0..i {
+      (a, b) = (planned[i], planned[j])
+      not is_repeat(a.contact, b.contact)
+        or is_planned_dupe(contacts, a, b)
+        or is_planned_dupe(contacts, b, a)
+    }
   }
 }
 
-spec fn are_apart(a: Planned, b: Planned) -> Bool {
-  not is_repeat(a.contact, b.contact)
-    or (a.fault is none and b.fault == :duplicate)
-    or (b.fault is none and a.fault == :duplicate)
+spec fn is_planned_dupe(contacts: [Contact], first: Planned, again: Planned) -> Bool {
+  first.fault is none
+    and again.fault == :duplicate
+    and is_dupe_of(contacts, first.contact, again.contact)
+}
+
+spec fn is_in_order(schedule: [Planned]) -> Bool {
+  every i in 0..schedule.size {
+    every j in 0..i { schedule[j].contact.second <= schedule[i].contact.second }
+  }
 }
 
 // Returns the true contacts and their duplicates, in order of time.
@@ -145,12 +158,8 @@ fn plan(
     every item in result { is_true_or_dupe(contacts, item.contact) }
   }
 
-  claim if succeeds and has_no_repeat(contacts) { keeps_faults_apart(result) }
-  claim if succeeds {
-    every i in 0..result.size {
-      every j in 0..i { result[j].contact.second <= result[i].contact.second }
-    }
-  }
+  claim if succeeds and has_no_repeat(contacts) { keeps_faults_apart(contacts, result) }
+  claim if succeeds { is_in_order(result) }
 
   total = counts.total()
   if total > contacts.size { fail TooManyFaults { faults: total } }
@@ -183,7 +192,7 @@ fn plan(
     }
 
     invariant every item in planned { is_true_or_dupe(contacts, item.contact) }
-    invariant if has_no_repeat(contacts) { keeps_faults_apart(planned) }
+    invariant if has_no_repeat(contacts) { keeps_faults_apart(contacts, planned) }
 
     contact = repeat(contacts, contacts[at], runs[contacts[at].runner], edit rng)
     planned.push(Planned { contact, fault: :duplicate })

@@ -95,6 +95,20 @@ pub spec fn is_misheard(book: Logbook, line: Line) -> Bool {
   book.stations.get(line.partner) is some(partner) and line.call != partner.call
 }
 
+// Where a log has a station twice on a band and mode, the second is timed as a dupe of the first.
+pub spec fn has_dupes_on_time(book: Logbook, contacts: [Contact]) -> Bool {
+  every log in book.logs {
+    every i, line in log {
+      every j in 0..i {
+        not is_same_meeting(line, log[j])
+          or (book.recorded.get(log[j].number) is some(first)
+            and book.recorded.get(line.number) is some(again)
+            and is_dupe_of(contacts, first, again))
+      }
+    }
+  }
+}
+
 // A dupe is made during a later contact of the same runner on the channel, or at once if none is.
 pub spec fn is_dupe_of(contacts: [Contact], original: Contact, dupe: Contact) -> Bool {
   if any other in contacts { is_later_run(original, other) } {

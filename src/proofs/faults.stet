@@ -44,16 +44,18 @@ proof fn contacts_reach_the_logs(book: Logbook, schedule: [Planned], contacts: [
   }
 
   require every item in schedule { is_true_or_dupe(contacts, item.contact) }
-  require every i in 0..schedule.size {
-    every j in 0..i { schedule[j].contact.second <= schedule[i].contact.second }
-  }
-
+  require is_in_order(schedule)
   claim rules.has_every_contact(book, contacts)
   claim rules.has_no_other_line(book, contacts)
   claim rules.is_in_order_of_time(book)
 }
 
-proof fn faults_stay_apart(book: Logbook, schedule: [Planned]) {
+proof fn faults_stay_apart(book: Logbook, schedule: [Planned], contacts: [Contact]) {
   require has_recorded(book, schedule), has_only_planned_mistakes(book, schedule)
-  claim if keeps_faults_apart(schedule) { rules.has_one_fault_per_contact(book) }
+  claim if keeps_faults_apart(contacts, schedule) { rules.has_one_fault_per_contact(book) }
+}
+
+proof fn dupes_are_on_time(book: Logbook, schedule: [Planned], contacts: [Contact]) {
+  require has_recorded(book, schedule), is_in_order(schedule)
+  claim if keeps_faults_apart(contacts, schedule) { rules.has_dupes_on_time(book, contacts) }
 }
