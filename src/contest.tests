@@ -6,6 +6,7 @@ import ./cabrillo
 
 // A QSO line's words.
 data Qso {
+  kilohertz: Int,
   band: Text,
   mode: Text,
   date: Text,
@@ -32,7 +33,8 @@ fn read_log(text: Str) -> List<Qso> {
   text.lines().filter_map(line => {
     ["QSO:", frequency, mode, date, clock, own, _, sent, call, _, received] =
       line.words().list() else return none
-    Qso { band: band_at(number(frequency)), mode, date, time: clock, own, sent, call, received }
+    kilohertz = number(frequency)
+    Qso { kilohertz, band: band_at(kilohertz), mode, date, time: clock, own, sent, call, received }
   })
 }
 
@@ -41,11 +43,18 @@ fn Qso.minute(self) -> Int {
   day * 1440 + number(@time[..2]) * 60 + number(@time[2..])
 }
 
+// Just one character is changed, and a digit stays a digit and a letter a letter.
+fn has_one_slip(logged: Str, correct: Str) -> Bool {
+  if logged.size != correct.size { return false }
+  [slip] =
+    List.filled_by(logged.size, at => at).filter(at => logged[at] != correct[at]) else return false
+  if correct[slip].is_digit() { logged[slip].is_digit() } else { logged[slip] is 'A'..='Z' }
+}
+
 // A misheard call is one character from the true one, and belongs to nobody.
 fn could_be(logged: Str, true_call: Str, calls: [Text]) -> Bool {
   if calls.has(logged) { return logged == true_call }
-  logged.size == true_call.size
-    and List.filled_by(logged.size, at => at).count(at => logged[at] != true_call[at]) == 1
+  has_one_slip(logged, true_call)
 }
 
 fn is_same_contact(a: Qso, b: Qso, calls: [Text]) -> Bool {
@@ -74,6 +83,8 @@ fn check_logs(calls: [Text], logs: [List<Qso>]) -> List<Text> {
       matches = everything.filter(other => is_same_contact(qso, other, calls))
       expect matches.size == 1
       other = matches[0]
+      expect qso.kilohertz == other.kilohertz and number(qso.received) > 0
+      expect qso.received == other.sent or has_one_slip(qso.received, other.sent)
       had_a_mistake.get_or_insert((other.own, qso.band, qso.mode), [])
         .push(has_a_mistake(qso, other))
 

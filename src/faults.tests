@@ -1,3 +1,5 @@
+import ./bands { Mode }
+
 // M5N and N5M are both easily heard as M5M, which is a station, and as N5N, which is not.
 test "a misheard call is nobody's call, and never makes a duplicate" (seed: u64) {
   calls = ["DL1AA", "M5N", "N5M", "M5M"]
@@ -68,4 +70,38 @@ test "a dupe comes at once if the runner never holds a frequency on that band an
   ]
 
   expect occasions_of_first_dupe(contacts) == [(100, 14010)]
+}
+
+test "a mistake suits its contact's mode, and may be in either log" {
+  (mode, expected) = each(
+    (Mode.cw, "C1C 1, C1C 2, C1K 1, C2C 1, K1C 1, M1O 1, O1M 1, O1O 1, O1O 2, O2O 1"),
+    (Mode.phone, "C1C 1, C1C 4, C1Z 1, C4C 1, L1O 1, O1L 1, O1O 1, O1O 4, O4O 1, Z1C 1"),
+  )
+
+  stations = ["C1C", "O1O"].map(call => Station { call, activity: 1, clock_error: 0 })
+  contacts = [Contact { ..contact_at(0, 14020, 0, 1), channel: Channel { band: :m20, mode } }]
+  var copied = Set<Text>()
+  for seed in 0..100 {
+    for counts in [Counts { misheard_calls: 1 }, Counts { wrong_serials: 1 }] {
+      for log in log_with_faults(stations, contacts, counts, u64(seed)).logs {
+        copied.add("{log[0].call} {log[0].received}")
+      }
+    }
+  }
+
+  expect copied.keys().sorted().join(", ") == expected
+}
+
+test "a fault of any kind may fall on any contact" {
+  counts = each(Counts { duplicates: 1 }, Counts { misheard_calls: 1 }, Counts { wrong_serials: 1 })
+  contacts = List.filled_by(4, at => contact_at(at * 100, 14020, 0, at + 1))
+  var callers = Set<Size>()
+  for seed in 0..50 {
+    var rng = random.new(seed)
+    for item in plan(contacts, 5, counts, edit rng) {
+      if item.fault is not none { callers.add(item.contact.caller) }
+    }
+  }
+
+  expect callers.size == contacts.size
 }
