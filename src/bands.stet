@@ -48,3 +48,8 @@ pub fn Channel.kilohertz(self, dial: Dial) -> Int {
 
 expect Channel { band: :m20, mode: :cw }.kilohertz(0) == 14001
 expect Channel { band: :m20, mode: :phone }.kilohertz(1000) == 14300
+
+test "phone is always above CW on its band" {
+  band = each(Band.all)
+  expect Channel { band, mode: :cw }.kilohertz(1000) < Channel { band, mode: :phone }.kilohertz(0)
+}

@@ -31,3 +31,6 @@ test "a log has a header, a line for each contact and an end" {
 
     """
 }
+
+expect [1, 2, 5, 6, 10].map(activity => power_category(activity))
+  == ["QRP", "LOW", "LOW", "HIGH", "HIGH"]

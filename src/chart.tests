@@ -90,6 +90,29 @@ fn read_panel(svg: Str, band: Band) -> Reading {
   Reading { bar_middles, line, rate_per_pixel: rate_per_pixel.abs() }
 }
 
+test "the labels agree with the marks, and no panel covers another" {
+  svg = svg_text(
+    book_of([(0, :m80), (1, :m80), (3600, :m80), (3700, :m40)]),
+    Openings.new(1),
+    saturday,
+  )
+  heading = svg.cut_text("<g ").0
+  times = elements(heading, "text").filter(label => text_of(label).size == 4)
+  expect times.size == 17
+  for at, label in times {
+    expect text_of(label) == "{(at * 3 % 24).zero_pad(2)}00"
+    expect attribute(label, "x") == F64(left + at * 3 * hour_width)
+  }
+
+  panels = svg.split_text("<g ").list()[1..]
+  expect panels.map(panel => elements(panel, "text").map(label => text_of(label)).join(" "))
+    == ["160m 0 0 1 2", "80m 3 0 1 2", "40m 1 0 1 2", "20m 0 0 1 2", "15m 0 0 1 2", "10m 0 0 1 2"]
+
+  baselines = panels.map(panel => number(panel.trim_prefix(`transform="translate(0 `).cut(')').0))
+  expect every at in 1..6 { baselines[at] - baselines[at - 1] > F64(panel_height) }
+  expect baselines[5] < attribute(times[0], "y") < attribute(svg, "height")
+}
+
 test "each point of a line is its band's opening, at the time on the axis below it" (seed: u64) {
   openings = Openings.new(seed)
   svg = svg_text(book_of(List.filled_by(480, at => (at * 359, Band.m40))), openings, saturday)

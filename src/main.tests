@@ -69,6 +69,29 @@ test "the key gives a wrong serial beside the true one" with scenarios {
   })
 }
 
+test "the key and the chart have the weekend that's asked for" with scenarios {
+  with_tool(() => {
+    expect run_command("out --stations 2 --misheard 1 --date 2028-02-26").exit_code == 0
+    expect (read_file("out/key.csv") else "").contains(",2028-02-26,1308,")
+    expect (read_file("out/rates.svg") else "").contains("Sunday 2028-02-27")
+  })
+}
+
+test "the summary counts each kind of fault" with scenarios {
+  with_tool(() => {
+    expect run_command("out --stations 4 --dupes 2 --misheard 3 --wrong-serials 5").stdout
+      == "4 logs, 12 contacts, 2 dupes, 3 misheard calls, 5 wrong serials\n"
+  })
+}
+
+test "all 64 bits of the seed count" with scenarios {
+  with_tool(() => {
+    expect run_command("low --stations 2 --seed 1").exit_code == 0
+    expect run_command("high --stations 2 --seed 9223372036854775809").exit_code == 0
+    expect read_file("low/rates.svg") != read_file("high/rates.svg")
+  })
+}
+
 test "leaves a folder that's in use alone" with scenarios {
   with_tool(() => {
     expect run_command("taken --stations 2")
