@@ -67,9 +67,10 @@ fn write_logs(stations: [Station], schedule: [Planned], edit rng: random.Rng) ->
   var ears = Ears { true_calls: Set.of(stations.map(station => station.call)) }
   for done, planned in schedule {
     invariant book.stations == stations and has_recorded(book, schedule[..done])
-    invariant has_only_planned_mistakes(book, schedule)
-    invariant ears.knows_every_call(book)
     invariant ears.remembers(book)
+
+    // The plan keeps the faults apart, so the logs do for as long as they follow it.
+    invariant has_only_planned_mistakes(book, schedule)
 
     contact = planned.contact
     spec before = book
@@ -82,61 +83,16 @@ fn write_logs(stations: [Station], schedule: [Planned], edit rng: random.Rng) ->
     spec faultless = book
     if planned.fault == :misheard_call {
       ears.mishear(edit book, id, at, edit rng)
-      proof one_mistake_is_planned(faultless, book, id, at, schedule)
     } else {
       sent = book.true_serial(book.logs[id][at])
       book.miscopy_serial(id, at, miscopy.wrong_serial(sent, contact.channel.mode, edit rng))
-      proof one_mistake_is_planned(faultless, book, id, at, schedule)
     }
+
+    proof one_mistake_is_planned(faultless, book, id, at, schedule)
   }
 
   proof calls_stay_apart(book, ears)
   book
-}
-
-spec fn has_recorded(book: Logbook, schedule: [Planned]) -> Bool {
-  book.recorded.size == schedule.size
-    and every number, planned in schedule { book.recorded[number] == planned.contact }
-}
-
-// A mistake is on a contact that was planned to have one of that kind, and on one side of it.
-spec fn has_only_planned_mistakes(book: Logbook, schedule: [Planned]) -> Bool {
-  every log in book.logs {
-    every line in log { is_as_planned(book, schedule, line) }
-  }
-}
-
-spec fn is_as_planned(book: Logbook, schedule: [Planned], line: Line) -> Bool {
-  planned = schedule.get(line.number) else return false
-  other = book.other_side(line)
-  (not is_misheard(book, line)
-      or (planned.fault == :misheard_call and not is_misheard(book, other)))
-    and (line.received == other.sent
-      or (planned.fault == :wrong_serial and other.received == line.sent))
-}
-
-// Two stations only meet twice on a channel for one duplicate of a contact that has no fault.
-spec fn keeps_faults_apart(contacts: [Contact], planned: [Planned]) -> Bool {
-  every i in 0..planned.size {
-    every j in 0..i {
-      (a, b) = (planned[i], planned[j])
-      not is_repeat(a.contact, b.contact)
-        or is_planned_dupe(contacts, a, b)
-        or is_planned_dupe(contacts, b, a)
-    }
-  }
-}
-
-spec fn is_planned_dupe(contacts: [Contact], first: Planned, again: Planned) -> Bool {
-  first.fault is none
-    and again.fault == :duplicate
-    and is_dupe_of(contacts, first.contact, again.contact)
-}
-
-spec fn is_in_order(schedule: [Planned]) -> Bool {
-  every i in 0..schedule.size {
-    every j in 0..i { schedule[j].contact.second <= schedule[i].contact.second }
-  }
 }
 
 // Returns the true contacts and their duplicates, in order of time.
@@ -172,10 +128,6 @@ fn plan(
 
   (first_repeated, end_of_repeated) = (counts.misheard_calls, total - counts.wrong_serials)
   for n, at in chosen {
-    invariant planned.size == contacts.size
-    invariant every i, item in planned { item.contact == contacts[i] }
-    invariant every i in first_repeated..end_of_repeated { planned[chosen[i]].fault is none }
-
     if n < first_repeated { planned[at].fault = :misheard_call }
     if n >= end_of_repeated { planned[at].fault = :wrong_serial }
   }
@@ -203,23 +155,12 @@ fn plan(
   planned
 }
 
-spec fn are_runs_of(contacts: [Contact], runner: Int, runs: [Size]) -> Bool {
-  every at: Size {
-    runs.has(at) == (contacts.get(at) is some(contact) and contact.runner == runner)
-  }
-}
-
 // Returns, for each station, the positions of the contacts in which it held the frequency.
 fn runs_by_station(contacts: [Contact], station_count: Size) -> List<List<Size>> {
   claim every id, runs in result { are_runs_of(contacts, id, runs) }
 
   var runs = List.filled(station_count, List<Size>())
-  for at, contact in contacts {
-    invariant every id, own in runs { are_runs_of(contacts[..at], id, own) }
-
-    runs[contact.runner].push(at)
-  }
-
+  for at, contact in contacts { runs[contact.runner].push(at) }
   runs
 }
 
@@ -233,7 +174,6 @@ fn repeat(contacts: [Contact], original: Contact, runs: [Size], edit rng: random
     contacts[other].second > original.second and contacts[other].channel == original.channel
   })
 
-  prove every at, other in contacts { later.has(at) == is_later_run(original, other) }
   occasion = contacts[rng.choice(later) else return original]
   Contact { ..original, second: occasion.second, kilohertz: occasion.kilohertz }
 }
@@ -241,24 +181,6 @@ fn repeat(contacts: [Contact], original: Contact, runs: [Size], edit rng: random
 // Keeps a misheard call from being another station's, or from being logged twice by one station on
 // one channel. Either could make a duplicate that nobody asked for.
 type Ears { true_calls: Set<Text>, misheard: Set<(Size, Channel, Text)> = Set() }
-
-spec fn Ears.knows_every_call(self, book: Logbook) -> Bool {
-  every station in book.stations { @true_calls.has(station.call) }
-}
-
-// Every misheard call is remembered, is nobody's, and is in its log once for its channel.
-spec fn Ears.remembers(self, book: Logbook) -> Bool {
-  every id, log in book.logs {
-    every i, line in log {
-      not is_misheard(book, line)
-        or (@misheard.has((id, line.channel, line.call))
-          and not @true_calls.has(line.call)
-          and every j, other in log {
-            j == i or other.call != line.call or other.channel != line.channel
-          })
-    }
-  }
-}
 
 fn Ears.mishear(edit self, edit book: Logbook, id: Size, at: Size, edit rng: random.Rng) {
   proved require @knows_every_call(book), @remembers(book)

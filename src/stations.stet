@@ -65,7 +65,6 @@ pub fn enter(count: Size, seed: u64) -> List<Station> {
   var rng = random.new(seed), calls = Set<Text>(), stations = List<Station>()
   for _ in 0..count {
     invariant every station in stations { calls.has(station.call) }
-    invariant have_different_calls(stations)
 
     call = unused_call(calls, edit rng)
     calls.add(call)

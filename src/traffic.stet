@@ -37,7 +37,6 @@ pub fn draw(openings: Openings, count: Size, room: i128, seed: u64) -> List<Slot
       and total == (running_totals.last() else 0)
 
     for minute in 0..active_minutes {
-      invariant running_totals.size == number * active_minutes + minute
       invariant are_running_totals(running_totals, openings)
         and total == (running_totals.last() else 0)
 

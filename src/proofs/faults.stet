@@ -1,5 +1,74 @@
-// The lemmas that lead from the plan to the rules about the finished logs.
+// The terms and lemmas that lead from the plan to the rules about the finished logs.
 part of faults
+
+// Two stations only meet twice on a channel for one duplicate of a contact that has no fault.
+spec fn keeps_faults_apart(contacts: [Contact], planned: [Planned]) -> Bool {
+  every i in 0..planned.size {
+    every j in 0..i {
+      (a, b) = (planned[i], planned[j])
+      not is_repeat(a.contact, b.contact)
+        or is_planned_dupe(contacts, a, b)
+        or is_planned_dupe(contacts, b, a)
+    }
+  }
+}
+
+spec fn is_planned_dupe(contacts: [Contact], first: Planned, again: Planned) -> Bool {
+  first.fault is none
+    and again.fault == :duplicate
+    and is_dupe_of(contacts, first.contact, again.contact)
+}
+
+spec fn is_in_order(schedule: [Planned]) -> Bool {
+  every i in 0..schedule.size {
+    every j in 0..i { schedule[j].contact.second <= schedule[i].contact.second }
+  }
+}
+
+spec fn are_runs_of(contacts: [Contact], runner: Int, runs: [Size]) -> Bool {
+  every at: Size {
+    runs.has(at) == (contacts.get(at) is some(contact) and contact.runner == runner)
+  }
+}
+
+spec fn has_recorded(book: Logbook, schedule: [Planned]) -> Bool {
+  book.recorded.size == schedule.size
+    and every number, planned in schedule { book.recorded[number] == planned.contact }
+}
+
+// A mistake is on a contact that was planned to have one of that kind, and on one side of it.
+spec fn has_only_planned_mistakes(book: Logbook, schedule: [Planned]) -> Bool {
+  every log in book.logs {
+    every line in log { is_as_planned(book, schedule, line) }
+  }
+}
+
+spec fn is_as_planned(book: Logbook, schedule: [Planned], line: Line) -> Bool {
+  planned = schedule.get(line.number) else return false
+  other = book.other_side(line)
+  (not is_misheard(book, line)
+      or (planned.fault == :misheard_call and not is_misheard(book, other)))
+    and (line.received == other.sent
+      or (planned.fault == :wrong_serial and other.received == line.sent))
+}
+
+spec fn Ears.knows_every_call(self, book: Logbook) -> Bool {
+  every station in book.stations { @true_calls.has(station.call) }
+}
+
+// Every misheard call is remembered, is nobody's, and is in its log once for its channel.
+spec fn Ears.remembers(self, book: Logbook) -> Bool {
+  every id, log in book.logs {
+    every i, line in log {
+      not is_misheard(book, line)
+        or (@misheard.has((id, line.channel, line.call))
+          and not @true_calls.has(line.call)
+          and every j, other in log {
+            j == i or other.call != line.call or other.channel != line.channel
+          })
+    }
+  }
+}
 
 proof fn recording_makes_no_mistake(
   before: Logbook,
