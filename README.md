@@ -27,12 +27,12 @@ The folder has to be new or empty, and appears whole or not at all.
 
 - **logs/CALL.log** is each station's log, in Cabrillo 3.0.
 - **rates.svg** shows the contacts in each hour on each band, beside the band's opening.
-- **key.csv** has a row for each faulty line, in order of log and serial:
+- **key.csv** has a row for each faulty line, in order of log and serial. In `faulty`, it begins:
 
       log,serial,date,time,band,mode,call,fault,logged,correct,repeats
-      9A1MCW,023,2027-01-09,1029,20m,PH,OK2KPY,wrong_serial,054,051,
-      9A3VS,145,2027-01-10,2239,80m,CW,LY2IUD,dupe,,,142
-      DK5ZF,050,2027-01-09,0947,15m,PH,F1GPT,misheard_call,F1GPT,F1GPB,
+      9A1UTL,057,2027-01-09,1344,20m,CW,UA6GAX,wrong_serial,162,163,
+      9A1UTL,273,2027-01-10,2253,160m,PH,G4NB,dupe,,,178
+      9A2FZN,230,2027-01-09,1925,80m,PH,ES1RTT,misheard_call,ES1RTT,ES1RTP,
 
   `log` and `serial` name the line, by its station and the serial that it sent. A dupe is a call
   that's already in that log on the same band and mode, and `repeats` is the earlier line's serial.
