@@ -22,6 +22,7 @@
 - A letter is misheard as a letter and a digit as a digit: on CW one that's close in Morse code, and on phone one that sounds alike, unless all of those are taken.
 - A wrong serial has one wrong digit, and is never 0.
 - A dupe comes at a later time when the station that held the frequency holds one on that band and mode again, or else in the same minute as the first contact. Later is by the second, so logs can show the same minute then too.
+- Dupes add to the rates that the openings give, and lean toward the end of the contest, since they come later.
 - Asking for faults leaves the seed's stations and true contacts as they were, though dupes shift the later serials.
 - If a band draws more contacts than its stations can make without a dupe, the run is refused. Near that limit, this depends on the seed. The default number always fits.
 - Each station's clock is fast by a fixed amount under a minute. Logs are in order of time, and inside the contest.

@@ -39,16 +39,36 @@ The folder has to be new or empty, and appears whole or not at all.
   Both stations log a dupe, so it has two rows.
 
 ## How far to trust it
-**Proved,** of the logs and the key before they're turned into text:
-- Each line has its own matching line in another station's log, with the same band and mode, and a
-  time within one minute.
-- Each station's serials start at 1 and rise by one.
-- A logged call is either the true one or differs from it by exactly one character.
-- The key lists every dupe, misheard call and wrong serial in a log once, and nothing else.
-- Before faults are injected, no two stations work each other twice on one band and mode.
+**Proved,** of every contest that the command goes on to save, before it's turned into text:
+- It has as many stations, true contacts and dupes as were asked for, and no two stations share a
+  call. Apart from dupes, no two stations work each other twice on one band and mode.
+- Each true contact is in both logs, and the logs have nothing else but dupes of those contacts.
+- Each line has its own matching line in another station's log, with the same band, mode and
+  frequency, and a time within one minute.
+- Each log is in order of time, and its serials start at 1 and rise by one.
+- A logged call is either the true one, or differs from it by exactly one character and is no
+  station's call. It never makes a line look like a dupe.
+- A contact has one fault at most. One that's repeated is repeated once, with no mistake either time.
+- A dupe comes at a later second if the station that held the frequency holds one on that band and
+  mode again.
+- The key lists every dupe, misheard call and wrong serial in these logs once, and nothing else.
+- Each line is on a band that the contest's openings have open in that minute or the one before.
+- Asking for other faults leaves a seed's stations, openings and true contacts as they were.
 
-**Checked on every run:** the logs have exactly as many faults of each kind as were asked for.
+It's also proved that the default number of contacts is never refused for want of room, and that
+faults are refused only if there are more of them than contacts. The claims are on `Contest` and
+`generate` in src/contest.stet, and on `Logbook`, and their terms are in src/rules.stet.
 
-**Only tested:** the text of the logs and the key, which a separate checker reads back and
-cross-checks; that openings are smooth and rates follow them; that a seed repeats; the chart; and
-saving through crashes, disk faults and two runs at once.
+**Where the proofs stop:** at the data. They don't cover reading the options, or writing the files'
+text. Nor do they show that a run ends, or that it can't panic or run out of memory.
+
+**Checked on every run:** the key has exactly as many faults of each kind as were asked for. If it
+hadn't, the run would stop with a panic and save nothing.
+
+**Only tested:**
+- The text of the logs and the key, which two separate checkers read back and cross-check.
+- That openings are smooth, and that rates are in proportion to them, in contests without dupes.
+- The chart, whose bars and lines are read back and compared with the logs and the openings.
+- That a wrong serial has one wrong digit, and that a mistake suits its mode.
+- The options, the example above, and that a seed gives the same files.
+- Saving through crashes, disk faults and two runs at once.
