@@ -24,4 +24,5 @@ check() {
   exit 1
 }
 
-check --dupes $contacts
+# Every contact has a fault, so these runs do all that's done for a line or for a row of the key.
+for fault in --dupes --misheard --wrong-serials; do check $fault $contacts; done
