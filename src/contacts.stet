@@ -29,6 +29,12 @@ pub spec fn has_no_repeat(contacts: [Contact]) -> Bool {
   }
 }
 
+pub spec fn is_in_time_order(contacts: [Contact]) -> Bool {
+  every i in 0..contacts.size {
+    every j in 0..i { contacts[j].second <= contacts[i].second }
+  }
+}
+
 // Makes a contact for each slot. The slots have to be in order of time, and to fit their bands.
 pub fn arrange(stations: [Station], openings: Openings, slots: [Slot], seed: u64) -> List<Contact> {
   // No two stations meet twice on the same band and mode.

@@ -3,7 +3,7 @@ part proofs/faults
 
 import random
 import ./bands { Channel }
-import ./contacts { Contact, has_no_repeat, is_repeat }
+import ./contacts { Contact, has_no_repeat, is_in_time_order, is_repeat }
 import ./logbook { Line, Logbook }
 import ./miscopy
 import ./rules { is_dupe_of, is_later_run, is_misheard, is_true_or_dupe }
@@ -34,6 +34,7 @@ pub fn log_with_faults(
   counts: Counts,
   seed: u64,
 ) -> Logbook {
+  proved require is_in_time_order(contacts)
   claim fails == (counts.total() > contacts.size)
   claim if succeeds { result.stations == stations }
   claim if succeeds {
@@ -49,7 +50,7 @@ pub fn log_with_faults(
   claim if succeeds and have_different_calls(stations) { rules.has_no_false_dupe(result) }
 
   var rng = random.new(seed)
-  schedule = plan(contacts, stations.size, counts, edit rng)
+  schedule = plan(contacts, counts, edit rng)
   book = write_logs(stations, schedule, edit rng)
   proof contacts_reach_the_logs(book, schedule, contacts)
   proof faults_stay_apart(book, schedule, contacts)
@@ -96,12 +97,8 @@ fn write_logs(stations: [Station], schedule: [Planned], edit rng: random.Rng) ->
 }
 
 // Returns the true contacts and their duplicates, in order of time.
-fn plan(
-  contacts: [Contact],
-  station_count: Size,
-  counts: Counts,
-  edit rng: random.Rng,
-) -> List<Planned> {
+fn plan(contacts: [Contact], counts: Counts, edit rng: random.Rng) -> List<Planned> {
+  proved require is_in_time_order(contacts)
   claim fails == (counts.total() > contacts.size)
   claim if succeeds { result.size == contacts.size + counts.duplicates }
   claim if succeeds {
@@ -132,7 +129,7 @@ fn plan(
     if n >= end_of_repeated { planned[at].fault = :wrong_serial }
   }
 
-  runs = runs_by_station(contacts, station_count)
+  runs = runs_in(contacts)
   repeated = chosen[first_repeated..end_of_repeated]
   for n, at in repeated {
     invariant planned.size == contacts.size + n
@@ -146,7 +143,7 @@ fn plan(
     invariant every item in planned { is_true_or_dupe(contacts, item.contact) }
     invariant if has_no_repeat(contacts) { keeps_faults_apart(contacts, planned) }
 
-    contact = repeat(contacts, contacts[at], runs[contacts[at].runner], edit rng)
+    contact = repeat(proof_only(contacts), contacts[at], runs, edit rng)
     planned.push(Planned { contact, fault: :duplicate })
   }
 
@@ -155,26 +152,37 @@ fn plan(
   planned
 }
 
-// Returns, for each station, the positions of the contacts in which it held the frequency.
-fn runs_by_station(contacts: [Contact], station_count: Size) -> List<List<Size>> {
-  claim every id, runs in result { are_runs_of(contacts, id, runs) }
+// For each station and channel, the contacts in which it held the frequency, in order of time.
+type Runs = Map<(Size, Channel), List<Contact>>
 
-  var runs = List.filled(station_count, List<Size>())
-  for at, contact in contacts { runs[contact.runner].push(at) }
+fn runs_in(contacts: [Contact]) -> Runs {
+  proved require is_in_time_order(contacts)
+  claim are_runs_in(contacts, result)
+
+  var runs = Runs()
+  for done, contact in contacts {
+    invariant are_runs_in(contacts[..done], runs)
+
+    runs.get_or_insert((contact.runner, contact.channel), []).push(contact)
+  }
+
   runs
 }
 
 // The caller forgets the contact, and calls again at some later time when the runner is on that
 // channel. If there's no such time, it calls again at once.
-fn repeat(contacts: [Contact], original: Contact, runs: [Size], edit rng: random.Rng) -> Contact {
-  proved require are_runs_of(contacts, original.runner, runs)
+fn repeat(
+  contacts: ProofOnly<[Contact]>,
+  original: Contact,
+  runs: Runs,
+  edit rng: random.Rng,
+) -> Contact {
+  proved require are_runs_in(contacts, runs)
   claim is_dupe_of(contacts, original, result) and is_repeat(original, result)
 
-  later = runs.filter(other => {
-    contacts[other].second > original.second and contacts[other].channel == original.channel
-  })
-
-  occasion = contacts[rng.choice(later) else return original]
+  run = runs.get((original.runner, original.channel)) else panic("the contact is in a run")
+  later = run[run.partition_point(other => other.second <= original.second)..]
+  occasion = rng.choice(later) else return original
   Contact { ..original, second: occasion.second, kilohertz: occasion.kilohertz }
 }
 

@@ -27,7 +27,7 @@ fn occasions_of_first_dupe(contacts: [Contact]) -> List<(Int, Int)> {
   var occasions = Set<(Int, Int)>()
   for seed in 0..50 {
     var rng = random.new(seed)
-    planned = plan(contacts, 5, Counts { duplicates: contacts.size }, edit rng)
+    planned = plan(contacts, Counts { duplicates: contacts.size }, edit rng)
     meetings = planned.map(item => item.contact).filter(contact => {
       (contact.runner, contact.caller, contact.channel)
         == (first.runner, first.caller, first.channel)
@@ -98,7 +98,7 @@ test "a fault of any kind may fall on any contact" {
   var callers = Set<Size>()
   for seed in 0..50 {
     var rng = random.new(seed)
-    for item in plan(contacts, 5, counts, edit rng) {
+    for item in plan(contacts, counts, edit rng) {
       if item.fault is not none { callers.add(item.contact.caller) }
     }
   }

@@ -76,11 +76,13 @@ pub fn csv_text(book: Logbook, findings: [List<Finding>], start: Saturday) -> Te
 
   var text = "{header}\n"
   for id, log in book.logs {
+    if findings[id].is_empty() { continue }
+    first_serials = first_serials_in(log)
     for finding in findings[id] {
       line = log[finding.at]
       when = "{date_of(start, line.minute)},{time_of(line.minute)}"
       contact = "{line.channel.band.label},{line.channel.mode.code},{line.call}"
-      fault = "{finding.fault.label},{details(book, log, finding)}"
+      fault = "{finding.fault.label},{details(book, line, finding.fault, first_serials)}"
       text.add("{book.stations[id].call},{serial_text(line.sent)},{when},{contact},{fault}\n")
     }
   }
@@ -88,13 +90,24 @@ pub fn csv_text(book: Logbook, findings: [List<Finding>], start: Saturday) -> Te
   text
 }
 
+// For each call and channel in a log, the serial of the first line that has them.
+type FirstSerials = Map<(Text, Channel), Size>
+
+fn first_serials_in(log: [Line]) -> FirstSerials {
+  var serials = FirstSerials()
+  for line in log {
+    _ = serials.get_or_insert((line.call, line.channel), line.sent)
+  }
+
+  serials
+}
+
 // Returns the cells `logged`, `correct` and `repeats`.
-fn details(book: Logbook, log: [Line], finding: Finding) -> Text {
-  line = log[finding.at]
-  match finding.fault {
+fn details(book: Logbook, line: Line, fault: Fault, first_serials: FirstSerials) -> Text {
+  match fault {
     :duplicate => {
-      first = log.first_where(other => other.call == line.call and other.channel == line.channel)
-      ",,{serial_text((first else panic("a line matches itself")).sent)}"
+      first = first_serials.get((line.call, line.channel)) else panic("the line is in its log")
+      ",,{serial_text(first)}"
     }
     :misheard_call => "{line.call},{book.true_call(line)},"
     :wrong_serial => "{serial_text(line.received)},{serial_text(book.true_serial(line))},"

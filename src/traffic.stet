@@ -23,6 +23,11 @@ pub fn room_on_a_band(station_count: Size) -> i128 { pair_count(station_count) *
 pub fn draw(openings: Openings, count: Size, room: i128, seed: u64) -> List<Slot> {
   claim if count <= room { succeeds }
   claim if succeeds { result.size == count }
+  claim if succeeds {
+    every i in 0..result.size {
+      every j in 0..i { result[j].second <= result[i].second }
+    }
+  }
 
   // No slot is on a band that's closed at the time.
   claim if succeeds {

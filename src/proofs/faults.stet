@@ -25,10 +25,16 @@ spec fn is_in_order(schedule: [Planned]) -> Bool {
   }
 }
 
-spec fn are_runs_of(contacts: [Contact], runner: Int, runs: [Size]) -> Bool {
-  every at: Size {
-    runs.has(at) == (contacts.get(at) is some(contact) and contact.runner == runner)
-  }
+// Each contact is in the run of its runner and channel, and a run has nothing else.
+spec fn are_runs_in(contacts: [Contact], runs: Runs) -> Bool {
+  (every contact in contacts {
+    runs.get((contact.runner, contact.channel)) is some(run) and run.has(contact)
+  })
+    and every key, run in runs {
+      is_in_time_order(run) and every contact in run {
+        contacts.has(contact) and (contact.runner, contact.channel) == key
+      }
+    }
 }
 
 spec fn has_recorded(book: Logbook, schedule: [Planned]) -> Bool {
