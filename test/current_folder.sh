@@ -4,7 +4,9 @@
 set -eu
 
 top=$(pwd)
-mkdir here
+mkdir here other
+ln -s . above
+ln -s here link
 cd here
 
 check() {
@@ -17,4 +19,14 @@ check() {
   [ -z "$(ls -A)" ]
 }
 
-check "$top/here"
+# It's the folder that counts, however the path gets there.
+for path in . "$top/here" ../here ../other/../here ../above/here ../link; do
+  for ending in "" / // /.; do check "$path$ending"; done
+done
+
+# A folder that's inside it or beside it is fine, whether it's new or empty.
+mkdir empty
+for path in here empty ../other; do
+  "$PROGRAM" $path --stations 2
+  [ -f $path/key.csv ]
+done
