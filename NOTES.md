@@ -28,4 +28,4 @@
 - Each station's clock is fast by a fixed amount under a minute. Logs are in order of time, and inside the contest.
 - No limit is put on a station's rate or hours on the air. A station with no contacts still has a log.
 - The chart counts each contact once, including dupes, by the clock of the station whose call sorts first.
-- The folder can't be the current one, named as `.`, since it's replaced as a whole.
+- The folder can't be the current one, by any name, since it's replaced as a whole.

@@ -36,8 +36,18 @@ fn Options.request(self) -> Request {
   }
 }
 
+// Saving replaces the folder, which would leave the user's shell in one that has been deleted.
+data IsCurrentFolder {}
+
+fn is_current(folder: Path) -> Bool {
+  // A run needs no access to the current folder, and the save reports a bad path itself.
+  io.is_same_file(folder, ".") catch io.Error { reason: :denied | :invalid, .. } { false }
+}
+
 // The folder appears whole or not at all, and never beside the files of another contest.
 fn save(folder: Path, made: Contest, start: Saturday) {
+  if is_current(folder) { fail IsCurrentFolder {} }
+
   options = system.TreeOptions {
     max_total_bytes: Size.largest(),
     max_entries: Size.largest(),
@@ -56,12 +66,6 @@ fn save(folder: Path, made: Contest, start: Saturday) {
   })
 }
 
-fn why_not_saved(folder_name: Str, e: error.Error) -> Text {
-  if e.code == "exists" { return "it has to be a new or empty folder" }
-  if folder_name is "." | "./" { return "name a folder other than the current one" }
-  "{e}"
-}
-
 fn summary(request: Request) -> Text {
   [
     Int(request.stations).with_noun("log", "logs"),
@@ -77,6 +81,13 @@ fn report_error(exit_code: u8, message: Str) -> u8 {
 }
 
 fn main() -> u8 {
+  // The limits let it read the current folder, but all that it asks is which folder that is.
+  claim never uses files except [
+    io.is_same_file,
+    file_trees.save_tree_with,
+    file_trees.TreeWriter.add_file,
+  ]
+
   options = cli.read<Options>("contestgen") catch e { return cli.report(e) }
   request = options.request()
   made = contest.generate(request) catch e {
@@ -89,8 +100,13 @@ fn main() -> u8 {
   }
 
   save(options.folder.path(), made, options.date) catch e {
-    name = options.folder.text()
-    return report_error(1, "can't save \"{name}\": {why_not_saved(name, e)}")
+    why: Text = match e {
+      IsCurrentFolder(_) => "name a folder other than the current one"
+      error.Error(failure) if failure.code == "exists" => "it has to be a new or empty folder"
+      else => "{e}"
+    }
+
+    return report_error(1, "can't save \"{options.folder.text()}\": {why}")
   }
 
   Console.print(summary(request))

@@ -2,6 +2,7 @@
 import server/scenarios {
   CommandResult, check_all_or_nothing, check_concurrent, read_file, run_command,
 }
+import system { FakeDisk }
 
 fn with_tool(scene: fn()) {
   scenarios.run(main, autostart: false, files: [("taken/notes", "mine")], scene)
@@ -100,6 +101,14 @@ test "leaves a folder that's in use alone" with scenarios {
       == refusal(1, "can't save \".\": name a folder other than the current one")
     expect read_file("taken/notes") == "mine"
   })
+}
+
+test "a run needn't be allowed to look at the current folder"
+    with Fs, Disk, FileInfo, FileControl = FakeDisk.new() {
+  io.make_folders("out")
+  expect is_current(".") and not is_current("out")
+  FileInfo.stat.answer_next(:failed(:denied))
+  expect not is_current("out")
 }
 
 test "refuses a contest that can't be held" with scenarios {
