@@ -22,6 +22,18 @@ pub table Mode | code: Str | signal_report: Str {
 
 pub data Channel { band: Band, mode: Mode }
 
+// The edges of the amateur bands in Europe. A Cabrillo log gives its band by the frequency alone.
+pub spec fn Band.has(self, kilohertz: Int) -> Bool {
+  match self {
+    :m160 => 1810 <= kilohertz <= 2000
+    :m80 => 3500 <= kilohertz <= 3800
+    :m40 => 7000 <= kilohertz <= 7200
+    :m20 => 14000 <= kilohertz <= 14350
+    :m15 => 21000 <= kilohertz <= 21450
+    :m10 => 28000 <= kilohertz <= 29700
+  }
+}
+
 // The lowest and highest frequencies that a contest uses in Europe, in kilohertz.
 table segment(band: Band, mode: Mode) -> (Int, Int) {
   :m160 | :cw    => (1810, 1838)
@@ -42,6 +54,8 @@ table segment(band: Band, mode: Mode) -> (Int, Int) {
 pub type Dial = Int where 0 <= it <= 1000
 
 pub fn Channel.kilohertz(self, dial: Dial) -> Int {
+  claim @band.has(result)
+
   (low, high) = segment(@band, @mode)
   low + (high - low) * dial / 1000
 }

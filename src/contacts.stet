@@ -46,6 +46,8 @@ pub fn arrange(stations: [Station], openings: Openings, slots: [Slot], seed: u64
     result[i].second == slot.second and result[i].channel.band == slot.band
   }
 
+  claim every contact in result { contact.channel.band.has(contact.kilohertz) }
+
   var contacts = List<Contact>(), met = Set<Meeting>(), used = Map<Channel, Int>()
   var rng = random.new(seed), operators = Operators.new(stations.size), next_look = 0
   for slot in slots {

@@ -38,6 +38,9 @@ pub type Contest {
   // Nobody logs a contact on a band that these openings have closed.
   claim rules.uses_only_open_bands(@book, @openings)
 
+  // The band that a checker gets from a line's frequency is the band that these rules speak of.
+  claim rules.has_frequencies_in_band(@book)
+
 const usual_log_size = 300
 
 // A small contest gets as many contacts as one band can hold, which fits whatever the seed.
@@ -48,9 +51,14 @@ pub fn usual_contact_count(station_count: StationCount) -> Size {
 }
 
 pub fn generate(request: Request) -> Contest {
+  // Faults are refused only if there are more of them than contacts, however large the request.
+  spec wanted =
+    request.faults.duplicates + request.faults.misheard_calls + request.faults.wrong_serials
+  claim if fails faults.TooManyFaults(_) { wanted > request.contacts }
+
   // A request that one band could hold is refused only for having more faults than contacts.
   claim if request.contacts <= traffic.room_on_a_band(request.stations) {
-    fails == (request.faults.total() > request.contacts)
+    fails == (wanted > request.contacts)
   }
 
   claim if succeeds { result.book.stations.size == request.stations }
@@ -74,6 +82,7 @@ pub fn generate(request: Request) -> Contest {
   findings = List.filled_by(book.logs.size, id => key.findings_in(book, id))
   if not is_as_requested(findings, request.faults) { panic("the logs have an unintended fault") }
   proof dupes_use_open_bands(book, true_contacts, openings)
+  proof dupes_stay_in_band(book, true_contacts)
   Contest { openings, book, findings, true_contacts: proof_only(true_contacts) }
 }
 
@@ -94,6 +103,12 @@ proof fn dupes_use_open_bands(book: Logbook, true_contacts: [Contact], openings:
   }
 
   claim rules.uses_only_open_bands(book, openings)
+}
+
+proof fn dupes_stay_in_band(book: Logbook, true_contacts: [Contact]) {
+  require rules.has_no_other_line(book, true_contacts)
+  require every contact in true_contacts { contact.channel.band.has(contact.kilohertz) }
+  claim rules.has_frequencies_in_band(book)
 }
 
 fn is_as_requested(findings: [List<Finding>], counts: Counts) -> Bool {

@@ -63,6 +63,8 @@ pub fn Operators.pick_on(self, channel: Channel, edit rng: random.Rng) -> Size? 
 
 // Brings the station to the channel unless it's there already, and returns its frequency.
 pub fn Operators.tune(edit self, id: Size, channel: Channel, edit rng: random.Rng) -> Int {
+  claim channel.band.has(result)
+
   if @tunings[id] is some(tuning) and tuning.channel == channel {
     return channel.kilohertz(tuning.dial)
   }

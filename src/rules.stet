@@ -43,6 +43,12 @@ pub spec fn uses_only_open_bands(book: Logbook, openings: Openings) -> Bool {
   }
 }
 
+pub spec fn has_frequencies_in_band(book: Logbook) -> Bool {
+  every log in book.logs {
+    every line in log { line.channel.band.has(line.kilohertz) }
+  }
+}
+
 // A call that isn't the true one belongs to no station.
 pub spec fn has_no_borrowed_call(book: Logbook) -> Bool {
   every log in book.logs {
