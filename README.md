@@ -45,6 +45,7 @@ The folder has to be new or empty, and appears whole or not at all.
 - Each true contact is in both logs, and the logs have nothing else but dupes of those contacts.
 - Each line has its own matching line in another station's log, with the same band, mode and
   frequency, and a time within one minute.
+- Each line's frequency is inside its band, so a checker gets the same band from it.
 - Each log is in order of time, and its serials start at 1 and rise by one.
 - A logged call is either the true one, or differs from it by exactly one character and is no
   station's call. It never makes a line look like a dupe.
@@ -71,4 +72,5 @@ hadn't, the run would stop with a panic and save nothing.
 - The chart, whose bars and lines are read back and compared with the logs and the openings.
 - That a wrong serial has one wrong digit, and that a mistake suits its mode.
 - The options, the example above, and that a seed gives the same files.
-- Saving through crashes, disk faults and two runs at once.
+- Saving through crashes, disk faults and two runs at once, and refusing the current folder.
+- That a fault takes no more time in a long log than in a short one.
