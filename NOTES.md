@@ -1,38 +1,48 @@
 # Notes
 
 ## Open questions about the spec
-- **Do dupes have to follow the openings too?** Here only the true contacts do. A dupe comes at any later run, so dupes lean toward the end. With 1,000 stations, the last hour is 1% above its share at 1% dupes, 13% at 10%, and 72% if every contact is repeated. Repeating a contact within minutes would keep the rates, but then no dupe would be hours from its first contact.
-- **Is a dupe in the same minute as its first contact realistic enough?** That's about 9% of dupes at the default size, and half of them with 10 stations. They could be put some minutes later, when the runner may be on another band.
-- **Should a crowded band refuse the run?** Here it does, so near the limit it depends on the seed: 100 stations with 31,000 contacts are refused for about one seed in four. Moving the excess to other bands would accept them, but the rates would then leave the openings.
-- **Should a station's rate, hours or band changes be limited?** Here they aren't, so a log may have seven contacts in a minute, or two bands in one. A checker that enforces such rules would find faults that the key doesn't list.
-- **Is there a largest contest?** Here there's none, so an absurd `--stations` runs until memory is gone.
-- **Is a duplicate in one log or in both?** Here the two stations really work each other again, so it's in both logs with new serials, and the key has a row for each log.
-- **Is a wrong serial sent or received?** Received, since sent serials have to rise by one.
-- **Does "differs by exactly one character" cover a dropped or added one?** Here one character is always replaced, so a misheard call is as long as the true one.
-- **What makes a contact a duplicate?** The same call on the same band and mode as an earlier line of the log.
+- **May the contact after a not-in-log have a fault of its own?** The ticket says that both stations that received the repeated serial log it, with no wrong serial, but also that faults fit whenever each has a contact. Here the next contact may have a fault, and it's put on the side that leaves the repeated serial logged correctly. That can't be done when both stations are repeating a serial, which is rare unless faults are dense. The key then lists the second fault as usual. Ruling that out would refuse some counts that are accepted now.
 
 ## Rules that must always hold
-1. Every contact is in both stations' logs, with the same band and mode, at times within one minute of each other.
-2. Each station's serial numbers start at 1 and rise by one per contact.
-3. Every duplicate, misheard call and wrong serial is in the key, and the key lists nothing else.
-4. The logs have the faults that I asked for, and no accidental ones.
+1. When both stations send logs, their contact is in both, with the same band and mode, at times within one minute of each other, unless the key lists it as `not_in_log`, and then it's in exactly one.
+2. Every log's serials start at 1 and rise by one.
+3. The key lists every fault in the logs that are sent, and nothing else.
+4. The logs that are sent have the faults that I asked for, and no accidental ones.
 5. A misheard call differs from the true call by exactly one character.
 6. Bands open and fade smoothly, and contact rates follow them.
 7. The same seed and options give the same files.
+8. No two stations share a call, and at least one sends a log.
+9. A unique makes exactly one contact, which is with a station that sends a log and has no fault.
+10. Apart from adding uniques, `--no-log`, `--uniques` and `--not-in-log` leave a seed's stations, openings and true contacts as they were. Only the seed, `--stations` and `--no-log` decide who sends no log.
 
 ## Other rules that a user would notice
-- Each fault is on a different contact, and a contact that's repeated has no other fault. So asking for more faults than contacts is refused.
-- A misheard call or a wrong serial is in one of the two logs, and the other log is right.
-- A misheard call is never another station's call, and is never logged twice by one station on one band and mode. Two real stations' calls may be one character apart.
+- Each fault is on a different contact, and a contact that's repeated has no other fault. So faults are refused if there are more `--not-in-log` than contacts between two stations that send logs, or more in all than contacts that are in a sent log and aren't with a unique. The message gives the first limit if that's passed, and the second if meeting the first wouldn't be enough.
+- A misheard call or a wrong serial is in one log, which is sent, and the other station copied correctly.
+- If a station leaves a contact out and its next contact has a fault too, other than a dupe, it's the one that errs again. So a serial may be sent more than twice. If both stations have just left one out, either may err.
+- A misheard call is never any real station's call, with a log or without, and is never logged twice by one station on one band and mode. Two real stations' calls may be one character apart.
 - A letter is misheard as a letter and a digit as a digit: on CW one that's close in Morse code, and on phone one that sounds alike, unless all of those are taken.
 - A wrong serial has one wrong digit, and is never 0.
 - A dupe comes at a later time when the station that held the frequency holds one on that band and mode again, or else in the same minute as the first contact. Later is by the second, so logs can show the same minute then too.
 - Asking for faults leaves the seed's stations and true contacts as they were, though dupes shift the later serials.
 - If a band draws more contacts than its stations can make without a dupe, the run is refused. The default number always fits.
 - Each station's clock is fast by a fixed amount under a minute. Logs are in order of time, and inside the contest.
-- A station with no contacts still has a log.
-- The chart counts each contact once, including dupes, by the clock of the station whose call sorts first.
+- A station with no contacts still sends a log, unless `--no-log` draws it.
+- `--no-log` goes by how active a station tends to be, which also sets its power category, and not by its number of contacts. A higher `--no-log` keeps the stations that a lower one drew.
+- A unique's time and band come from the openings. It works the station that last held a frequency on that band, on that frequency and mode, among those that send a log, have made no contact elsewhere since, and were there in the last 30 minutes. Failing that, it works one that answered a call there. Failing that too, it works any station that sends a log, on a new frequency unless that station's last contact was on the band.
+- Uniques never crowd a band. Faults don't move them, but `--no-log` may change whom they work.
+- The chart counts each contact once, logged or not, including dupes and uniques. It goes by the clock of the station whose call sorts first, but never by a unique's. Its number of stations includes the uniques and those with no log.
 - The folder can't be the current one, by any name, since it's replaced as a whole. Nor can it be a link, and its parent has to exist.
 - An empty folder that's replaced doesn't keep its group.
 - A run that's killed as it saves leaves `.partial-tree-of-FOLDER` beside the folder, until the next run to that folder removes it.
 - If the summary can't be printed, the exit code isn't 0, though the folder has been saved.
+
+The owner has settled these nine, which were open questions:
+- Dupes needn't follow the openings. One comes at any later run, so they lean toward the end.
+- A dupe may be in the same minute as its first contact.
+- A crowded band refuses the run, so near the limit that depends on the seed.
+- A station's rate, hours and band changes aren't limited.
+- There's no largest contest, so an absurd size runs until memory is gone.
+- In a dupe the two stations really work each other again, with new serials. The key has a row for each of their logs that's sent.
+- A wrong serial is a received one.
+- A misheard call has one character replaced, and never one dropped or added.
+- A dupe is the same call on the same band and mode as an earlier line of the log.
