@@ -8,7 +8,14 @@ pub type Activity = Int where 1 <= it <= 10
 // of a contact within one minute of each other.
 pub type ClockError = Int where 0 <= it < 60
 
-pub data Station { call: Text, activity: Activity, clock_error: ClockError }
+pub type Role = sends_log | no_log
+
+pub data Station {
+  call: Text,
+  activity: Activity,
+  clock_error: ClockError,
+  role: Role = :sends_log,
+}
 
 pub fn pair_count(station_count: Size) -> i128 { i128(station_count) * (station_count - 1) / 2 }
 
@@ -61,6 +68,7 @@ pub spec fn have_different_calls(stations: [Station]) -> Bool {
 // Returns the stations in order of their calls.
 pub fn enter(count: Size, seed: u64) -> List<Station> {
   claim result.size == count and have_different_calls(result)
+  claim every station in result { station.role is :sends_log }
 
   var rng = random.new(seed), calls = Set<Text>(), stations = List<Station>()
   for _ in 0..count {
@@ -73,6 +81,23 @@ pub fn enter(count: Size, seed: u64) -> List<Station> {
 
   stations.sort_by(station => station.call[..])
   stations
+}
+
+// Draws the stations that send no log. A station's chance is roughly inverse to its activity.
+pub fn withhold_logs(take stations: List<Station>, count: Size, seed: u64) -> List<Station> {
+  require count <= stations.size
+  proved require every station in stations { station.role is :sends_log }
+  claim result.size == stations.size
+  claim every id, station in result { Station { ..station, role: :sends_log } == stations[id] }
+  claim result.count(station => station.role is :no_log) == count
+
+  var rng = random.new(seed), keenness = List<F64>()
+  for station in stations { keenness.push(rng.float() * F64(station.activity)) }
+  least_keen_first = List.filled_by(stations.size, id => id).sorted_by(id => keenness[id])
+
+  var drawn = stations
+  for id in least_keen_first[..count] { drawn[id].role = :no_log }
+  drawn
 }
 
 fn unused_call(taken: Set<Text>, edit rng: random.Rng) -> Text {

@@ -14,3 +14,33 @@ test "stations have ordinary calls, in order" (count: u8, seed: u64) {
 test "no two stations share a call, even in a crowd" {
   expect Set.of(enter(20_000, 1).map(station => station.call)).size == 20_000
 }
+
+fn without_logs(entrants: [Station], count: Size, seed: u64) -> List<Station> {
+  withhold_logs(entrants, count, seed).filter(station => station.role is :no_log)
+}
+
+test "each station that's asked for is one more with no log" (seed: u64) {
+  entrants = enter(12, 1)
+  expect without_logs(entrants, 0, seed).is_empty()
+  for count in 1..12 {
+    drawn = without_logs(entrants, count, seed)
+    expect drawn.size == count
+    expect without_logs(entrants, count - 1, seed).all(station => drawn.has(station))
+  }
+}
+
+test "the less active are likelier to send no log, but anyone may" {
+  entrants = enter(20_000, 1)
+  drawn = without_logs(entrants, 4000, each(1, 2))
+  percentages = [1, 2, 4, 8].map(activity => {
+    100 * drawn.count(station => station.activity == activity)
+      / entrants.count(station => station.activity == activity)
+  })
+
+  expect percentages[3] > 0 and every at in 1..4 { percentages[at] < percentages[at - 1] }
+}
+
+test "the seed decides who sends no log" {
+  entrants = enter(100, 1)
+  expect without_logs(entrants, 20, 1) != without_logs(entrants, 20, 2)
+}
