@@ -29,7 +29,7 @@ table color(band: Band) -> Str {
 // Both lists are in contacts per hour. `predicted` has a point every `minutes_between_points`.
 data Panel { band: Band, counted: List<Int>, predicted: List<F64> }
 
-// A contact is counted once, at the time in the log whose call comes first.
+// A contact is counted once, at the time in the log whose call comes first, sent or not.
 fn hourly_counts(book: Logbook, band: Band) -> List<Int> {
   var counts = List.filled(contest_hours, 0)
   for id, log in book.logs {
@@ -83,7 +83,7 @@ pub fn svg_text(book: Logbook, openings: Openings, start: Saturday) -> Text {
     <rect width="{width}" height="{height}" fill="#fff"/>
     <text x="24" y="38" font-size="21" font-weight="bold" fill="#222">Contacts per hour, by band</text>
     <text x="24" y="60" font-size="13">{book.stations.size.with_commas()} stations, {total}.
-      Bars count the logged contacts, and each line is the band's opening, as the rate it predicts.</text>
+      Bars count every contact made, logged or not, and each line is the band's opening, as the rate it predicts.</text>
     {time_axis(start)}{drawn}</svg>
 
     """

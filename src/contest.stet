@@ -11,12 +11,18 @@ import ./traffic
 
 pub type StationCount = u32 where it >= 2
 
-pub data Request { seed: u64, stations: StationCount, contacts: Size, faults: Counts }
+pub data Request {
+  seed: u64,
+  stations: StationCount,
+  contacts: Size,
+  faults: Counts,
+  no_log: Size = 0,  // How many of the stations send no log.
+} where no_log < stations
 
 pub type Contest {
   pub readonly openings: Openings,
   pub readonly book: Logbook,
-  pub readonly findings: List<List<Finding>>,  // The faults in each log.
+  pub readonly findings: List<List<Finding>>,  // The faults in each log, if it's sent.
   true_contacts: ProofOnly<List<Contact>>,
 }
   // The findings are the faults of these very logs.
@@ -34,6 +40,7 @@ pub type Contest {
   claim rules.has_one_fault_per_contact(@book)
   claim rules.has_no_borrowed_call(@book)
   claim rules.has_no_false_dupe(@book)
+  claim rules.has_faults_only_in_sent_logs(@book)
 
   // Nobody logs a contact on a band that these openings have closed.
   claim rules.uses_only_open_bands(@book, @openings)
@@ -51,14 +58,19 @@ pub fn usual_contact_count(station_count: StationCount) -> Size {
 }
 
 pub fn generate(request: Request) -> Contest {
-  // Faults are refused only if there are more of them than contacts, however large the request.
+  // Where every log is sent, faults are refused only if there are more of them than contacts.
   spec wanted =
     request.faults.duplicates + request.faults.misheard_calls + request.faults.wrong_serials
-  claim if fails faults.TooManyFaults(_) { wanted > request.contacts }
+  claim if fails faults.TooManyFaults(_) and request.no_log == 0 { wanted > request.contacts }
 
-  // A request that one band could hold is refused only for having more faults than contacts.
+  // A request that one band could hold is refused for nothing but its faults.
   claim if request.contacts <= traffic.room_on_a_band(request.stations) {
-    fails == (wanted > request.contacts)
+    succeeds or (wanted > 0 and fails faults.TooManyFaults(_))
+  }
+
+  claim if wanted > request.contacts { fails }
+  claim if succeeds {
+    result.book.stations.count(station => station.role is :no_log) == request.no_log
   }
 
   claim if succeeds { result.book.stations.size == request.stations }
@@ -68,7 +80,9 @@ pub fn generate(request: Request) -> Contest {
   }
 
   // This one holds because it's checked on every call.
-  claim if succeeds { is_as_requested(result.findings, request.faults) }
+  claim if succeeds {
+    is_as_requested(result.book, result.findings, request.faults)
+  }
 
   // Each stage has its own seed, so that changing one option disturbs no earlier stage.
   var seeds = random.new(request.seed)
@@ -77,10 +91,15 @@ pub fn generate(request: Request) -> Contest {
   room = traffic.room_on_a_band(request.stations)
   slots = traffic.draw(openings, request.contacts, room, seeds.next())
   true_contacts = contacts.arrange(entrants, openings, slots, seeds.next())
-  book = faults.log_with_faults(entrants, true_contacts, request.faults, seeds.next())
+  fault_seed = seeds.next()
+  everyone = stations.withhold_logs(entrants, request.no_log, seeds.next())
+  book = faults.log_with_faults(everyone, true_contacts, request.faults, fault_seed)
 
   findings = List.filled_by(book.logs.size, id => key.findings_in(book, id))
-  if not is_as_requested(findings, request.faults) { panic("the logs have an unintended fault") }
+  if not is_as_requested(book, findings, request.faults) {
+    panic("the logs have an unintended fault")
+  }
+
   proof dupes_use_open_bands(book, true_contacts, openings)
   proof dupes_stay_in_band(book, true_contacts)
   Contest { openings, book, findings, true_contacts: proof_only(true_contacts) }
@@ -111,13 +130,23 @@ proof fn dupes_stay_in_band(book: Logbook, true_contacts: [Contact]) {
   claim rules.has_frequencies_in_band(book)
 }
 
-fn is_as_requested(findings: [List<Finding>], counts: Counts) -> Bool {
+fn is_as_requested(book: Logbook, findings: [List<Finding>], counts: Counts) -> Bool {
   Fault.all.all(fault => {
-    found = findings.sum(in_log => in_log.count(finding => finding.fault == fault))
-    found == match fault {
-      :duplicate => 2 * counts.duplicates  // A duplicate is in both logs.
-      :misheard_call => counts.misheard_calls
-      :wrong_serial => counts.wrong_serials
+    // Counting in halves lets a duplicate that's in two sent logs count as one.
+    var halves = 0
+    for id, in_log in findings {
+      for finding in in_log {
+        if finding.fault != fault { continue }
+        partner = book.stations[book.logs[id][finding.at].partner]
+        halves += if fault is :duplicate and partner.sends_log() { 1 } else { 2 }
+      }
     }
+
+    halves
+      == 2 * match fault {
+        :duplicate => counts.duplicates
+        :misheard_call => counts.misheard_calls
+        :wrong_serial => counts.wrong_serials
+      }
   })
 }

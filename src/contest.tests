@@ -1,5 +1,5 @@
-// A plain log checker, written from the spec. It sees only the text of the logs, as a user's would,
-// and has to arrive at the same key.
+// A plain log checker, written from the spec. It sees only the text of the logs, and has to arrive
+// at the same key. Unlike a user's, it's also shown the logs that aren't sent.
 import time
 import ./bands { Band }
 import ./cabrillo
@@ -72,7 +72,7 @@ fn has_a_mistake(a: Qso, b: Qso) -> Bool {
 }
 
 // Checks the rules about the logs, and returns the rows that their key should have.
-fn check_logs(calls: [Text], logs: [List<Qso>]) -> List<Text> {
+fn check_logs(calls: [Text], senders: [Text], logs: [List<Qso>]) -> List<Text> {
   everything = logs.flat_map(log => log)
   var rows = List<Text>()
   for id, log in logs {
@@ -93,6 +93,12 @@ fn check_logs(calls: [Text], logs: [List<Qso>]) -> List<Text> {
         (earlier.call, earlier.band, earlier.mode) == (qso.call, qso.band, qso.mode)
       })
 
+      if not senders.has(qso.own) {
+        expect qso.call == other.own and qso.received == other.sent
+        expect repeated is none or senders.has(other.own)
+        continue
+      }
+
       if repeated is some(first) { rows.push("{row},dupe,,,{first.sent}") }
       if qso.call != other.own { rows.push("{row},misheard_call,{qso.call},{other.own},") }
       if qso.received != other.sent { rows.push("{row},wrong_serial,{qso.received},{other.sent},") }
@@ -105,21 +111,33 @@ fn check_logs(calls: [Text], logs: [List<Qso>]) -> List<Text> {
   rows
 }
 
+// The band, the mode and the two calls in a row of the key, whichever log it's for.
+fn meeting_in(row: Str) -> Text {
+  [own, _, _, _, band, mode, call, ..] = row.split(',').list() else panic("not a row")
+  "{band} {mode} {[own, call].sorted().join(" ")}"
+}
+
+const saturday = time.Date { year: 2027, month: 1, day: 9 }
+
+fn log_texts(made: Contest) -> List<Text> {
+  List.filled_by(made.book.logs.size, id => {
+    cabrillo.log_text(made.book.stations[id], made.book.logs[id], saturday)
+  })
+}
+
 fn check_contest(request: Request) {
   made = generate(request)
-  start = time.Date { year: 2027, month: 1, day: 9 }
   calls = made.book.stations.map(station => station.call)
-  logs = List.filled_by(calls.size, id => {
-    read_log(cabrillo.log_text(made.book.stations[id], made.book.logs[id], start))
-  })
-
-  rows = check_logs(calls, logs)
-  expect key.csv_text(made.book, made.findings, start).lines()[1..].join("\n") == rows.join("\n")
+  logs = log_texts(made).map(text => read_log(text))
+  senders = made.book.stations.filter(station => station.sends_log()).map(station => station.call)
+  rows = check_logs(calls, senders, logs)
+  expect key.csv_text(made.book, made.findings, saturday).lines()[1..].join("\n") == rows.join("\n")
 
   asked = request.faults
-  expect logs.size == request.stations
+  expect logs.size == request.stations and senders.size == request.stations - request.no_log
   expect logs.sum(log => log.size) == 2 * (request.contacts + asked.duplicates)
-  expect rows.count(row => row.contains(",dupe,")) == 2 * asked.duplicates
+  expect Set.of(rows.filter(row => row.contains(",dupe,")).map(row => meeting_in(row))).size
+    == asked.duplicates
   expect rows.count(row => row.contains(",misheard_call,")) == asked.misheard_calls
   expect rows.count(row => row.contains(",wrong_serial,")) == asked.wrong_serials
 }
@@ -137,6 +155,42 @@ test "a plain checker finds just the faults in the key" (
   wrong_serials = min(Int(wanted[2]), contact_count - duplicates - misheard_calls)
   counts = Counts { duplicates, misheard_calls, wrong_serials }
   check_contest(Request { seed, stations: station_count, contacts: contact_count, faults: counts })
+}
+
+// Counts the contacts that are in at least this many sent logs.
+fn contacts_in_logs(request: Request, least: Int) -> Size {
+  book = generate(Request { ..request, faults: Counts {} }).book
+  var lines = 0
+  for id, log in book.logs {
+    lines += log.count(
+      line => [id, line.partner].count(one => book.stations[one].sends_log()) >= least
+    )
+  }
+
+  lines / 2
+}
+
+test "with logs missing, faults can fill every contact that's in a sent log, and no more" (
+  seed: u64,
+  station_count: FewStations,
+  wanted: [u8; 3],
+) {
+  clean = Request {
+    seed,
+    stations: station_count,
+    contacts: usual_contact_count(station_count),
+    faults: Counts {},
+    no_log: Int(wanted[0]) % station_count,
+  }
+
+  room = contacts_in_logs(clean, 1)
+  duplicates = Int(wanted[1]) % (room + 1)
+  misheard_calls = Int(wanted[2]) % (room - duplicates + 1)
+  full = Counts { duplicates, misheard_calls, wrong_serials: room - duplicates - misheard_calls }
+  check_contest(Request { ..clean, faults: full })
+
+  excess = Request { ..clean, faults: Counts { ..full, duplicates: duplicates + 1 } }
+  expect generate(excess) fails faults.TooManyFaults { room: offered } and offered == room
 }
 
 test "it does so too when every contact has a fault, or none has" {
@@ -163,6 +217,11 @@ test "asking for faults doesn't change the true contacts" {
   }
 }
 
+test "--no-log changes nothing in any log" {
+  whole = Request { seed: 3, stations: 20, contacts: 300, faults: Counts {} }
+  expect log_texts(generate(Request { ..whole, no_log: each(1, 19) })) == log_texts(generate(whole))
+}
+
 test "the finished logs' rates follow the contest's openings, give or take chance" {
   made = generate(Request { seed: each(1, 2), stations: 100, contacts: 9900, faults: Counts {} })
   lines = made.book.logs.flat_map(log => log)
@@ -179,8 +238,9 @@ test "the finished logs' rates follow the contest's openings, give or take chanc
 }
 
 test "the check on every run notices a fault that's missing, or that nobody asked for" {
+  book = generate(Request { seed: 1, stations: 2, contacts: 1, faults: Counts {} }).book
   one: List<List<Finding>> = [[Finding { at: 0, fault: :wrong_serial }]]
-  expect is_as_requested(one, Counts { wrong_serials: 1 })
-  expect not is_as_requested(one, Counts {})
-  expect not is_as_requested(one, Counts { wrong_serials: 1, duplicates: 1 })
+  expect is_as_requested(book, one, Counts { wrong_serials: 1 })
+  expect not is_as_requested(book, one, Counts {})
+  expect not is_as_requested(book, one, Counts { wrong_serials: 1, duplicates: 1 })
 }

@@ -20,7 +20,9 @@ pub data Counts { duplicates: Size = 0, misheard_calls: Size = 0, wrong_serials:
 
 // Each fault gets a contact of its own, so that one can't hide another. For example, a duplicate
 // of a contact whose call was misheard wouldn't look like a duplicate in that log.
-pub data TooManyFaults { faults: Int }
+pub data TooManyFaults {
+  room: Size,  // How many contacts could take a fault.
+}
 
 pub fn Counts.total(self) -> Int { @duplicates + @misheard_calls + @wrong_serials }
 
@@ -35,7 +37,7 @@ pub fn log_with_faults(
   seed: u64,
 ) -> Logbook {
   proved require is_in_time_order(contacts)
-  claim fails == (counts.total() > contacts.size)
+  claim fails == (counts.total() > rules.room_for_faults(stations, contacts))
   claim if succeeds { result.stations == stations }
   claim if succeeds {
     result.logs.sum(log => log.size) == 2 * (contacts.size + counts.duplicates)
@@ -47,10 +49,11 @@ pub fn log_with_faults(
   claim if succeeds { rules.has_no_borrowed_call(result) }
   claim if succeeds and has_no_repeat(contacts) { rules.has_one_fault_per_contact(result) }
   claim if succeeds and has_no_repeat(contacts) { rules.has_dupes_on_time(result, contacts) }
+  claim if succeeds and has_no_repeat(contacts) { rules.has_faults_only_in_sent_logs(result) }
   claim if succeeds and have_different_calls(stations) { rules.has_no_false_dupe(result) }
 
   var rng = random.new(seed)
-  schedule = plan(contacts, counts, edit rng)
+  schedule = plan(stations, contacts, counts, edit rng)
   book = write_logs(stations, schedule, edit rng)
   proof contacts_reach_the_logs(book, schedule, contacts)
   proof faults_stay_apart(book, schedule, contacts)
@@ -78,7 +81,7 @@ fn write_logs(stations: [Station], schedule: [Planned], edit rng: random.Rng) ->
     book.record(contact)
     proof recording_makes_no_mistake(before, book, schedule, ears)
     if planned.fault is none | some(:duplicate) { continue }
-    id = if rng.chance(0.5) { contact.runner } else { contact.caller }
+    id = who_errs(book, contact, edit rng)
     at = book.logs[id].size - 1
     prove book.logs[id][at].number == done and rules.mistakes_in(book, book.logs[id][at]) == 0
     spec faultless = book
@@ -96,10 +99,28 @@ fn write_logs(stations: [Station], schedule: [Planned], edit rng: random.Rng) ->
   book
 }
 
+// Picks the station that makes the mistake, which has to be one that sends its log.
+fn who_errs(book: Logbook, contact: Contact, edit rng: random.Rng) -> Size {
+  (runner, caller) = (contact.runner, contact.caller)
+  if not book.stations[runner].sends_log() { return caller }
+  if not book.stations[caller].sends_log() { return runner }
+  if rng.chance(0.5) { runner } else { caller }
+}
+
+// Counts the sent logs in which a fault on this contact could show.
+fn logs_for_faults(stations: [Station], contact: Contact) -> Int {
+  Int(stations[contact.runner].sends_log()) + Int(stations[contact.caller].sends_log())
+}
+
 // Returns the true contacts and their duplicates, in order of time.
-fn plan(contacts: [Contact], counts: Counts, edit rng: random.Rng) -> List<Planned> {
+fn plan(
+  stations: [Station],
+  contacts: [Contact],
+  counts: Counts,
+  edit rng: random.Rng,
+) -> List<Planned> {
   proved require is_in_time_order(contacts)
-  claim fails == (counts.total() > contacts.size)
+  claim fails == (counts.total() > rules.room_for_faults(stations, contacts))
   claim if succeeds { result.size == contacts.size + counts.duplicates }
   claim if succeeds {
     every contact in contacts {
@@ -115,10 +136,13 @@ fn plan(contacts: [Contact], counts: Counts, edit rng: random.Rng) -> List<Plann
   claim if succeeds { is_in_order(result) }
 
   total = counts.total()
-  if total > contacts.size { fail TooManyFaults { faults: total } }
+  suitable = List
+    .filled_by(contacts.size, at => at)
+    .filter(at => logs_for_faults(stations, contacts[at]) > 0)
+  if total > suitable.size { fail TooManyFaults { room: suitable.size } }
 
   var planned = contacts.map(contact => Planned { contact })
-  chosen = rng.sample(List.filled_by(contacts.size, at => at), total)
+  chosen = rng.sample(suitable, total)
   prove every i in 0..chosen.size {
     every j in 0..i { chosen[i] != chosen[j] }
   }

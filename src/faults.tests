@@ -20,6 +20,12 @@ fn contact_at(second: Int, kilohertz: Int, runner: Size, caller: Size) -> Contac
   Contact { second, channel: twenty_cw, kilohertz, runner, caller }
 }
 
+fn five_stations() -> List<Station> {
+  ["DL1AA", "F5BB", "G4CC", "OK1DD", "SP2EE"].map(call => {
+    Station { call, activity: 1, clock_error: 0 }
+  })
+}
+
 // Repeats every contact with many seeds, and returns each second and frequency that the first
 // contact's dupe was given.
 fn occasions_of_first_dupe(contacts: [Contact]) -> List<(Int, Int)> {
@@ -27,7 +33,7 @@ fn occasions_of_first_dupe(contacts: [Contact]) -> List<(Int, Int)> {
   var occasions = Set<(Int, Int)>()
   for seed in 0..50 {
     var rng = random.new(seed)
-    planned = plan(contacts, Counts { duplicates: contacts.size }, edit rng)
+    planned = plan(five_stations(), contacts, Counts { duplicates: contacts.size }, edit rng)
     meetings = planned.map(item => item.contact).filter(contact => {
       (contact.runner, contact.caller, contact.channel)
         == (first.runner, first.caller, first.channel)
@@ -98,7 +104,7 @@ test "a fault of any kind may fall on any contact" {
   var callers = Set<Size>()
   for seed in 0..50 {
     var rng = random.new(seed)
-    for item in plan(contacts, counts, edit rng) {
+    for item in plan(five_stations(), contacts, counts, edit rng) {
       if item.fault is not none { callers.add(item.contact.caller) }
     }
   }

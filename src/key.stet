@@ -5,6 +5,7 @@ import ./cabrillo { serial_text }
 import ./calendar { Saturday, date_of, time_of }
 import ./faults { Fault }
 import ./logbook { Line, Logbook }
+import ./rules { is_sender }
 
 // A fault, and the position in its log of the line that has it.
 pub data Finding { at: Size, fault: Fault }
@@ -12,6 +13,7 @@ pub data Finding { at: Size, fault: Fault }
 spec fn has_fault(book: Logbook, id: Int, at: Int, fault: Fault) -> Bool {
   log = book.logs.get(id) else return false
   line = log.get(at) else return false
+  if not is_sender(book.stations, id) { return false }
   match fault {
     :duplicate => was_worked(log, at, line.call, line.channel)
     :misheard_call => line.call != book.stations[line.partner].call
@@ -29,7 +31,7 @@ spec fn has_no_repeat(findings: [Finding]) -> Bool {
   }
 }
 
-// Every fault in the log is listed once, and nothing else is.
+// Every fault in the log is listed once if the log is sent, and nothing else is.
 spec fn lists_faults_of(book: Logbook, id: Int, findings: [Finding]) -> Bool {
   has_no_repeat(findings) and every at: Size, fault: Fault {
     findings.has(Finding { at, fault }) == has_fault(book, id, at, fault)
@@ -44,6 +46,7 @@ pub spec fn is_key_to(book: Logbook, findings: [List<Finding>]) -> Bool {
 pub fn findings_in(book: Logbook, id: Size) -> List<Finding> {
   claim lists_faults_of(book, id, result)
 
+  if not book.stations[id].sends_log() { return [] }
   log = book.logs[id]
   var findings = List<Finding>(), worked = Set<(Text, Channel)>()
   for at, line in log {

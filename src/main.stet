@@ -17,13 +17,14 @@ import ./traffic { BandFull }
 data Options {
   folder: cli.File,
   seed: u64 = 1,  // the same seed and options give the same files
-  stations: StationCount = 100,  // how many stations send in a log
+  stations: StationCount = 100,  // how many stations take part
+  no_log: Size = 0,  // how many of them send no log
   contacts: Size?,  // how many contacts they make in all, or by default up to 150 a station
   dupes: Size = 0,  // how many duplicate contacts to add
   misheard: Size = 0,  // how many calls to log wrongly
   wrong_serials: Size = 0,  // how many received serials to log wrongly
   date: Saturday = time.Date { year: 2027, month: 1, day: 9 },  // the Saturday that it starts on
-}
+} where no_log < stations, "--no-log has to be less than --stations, so that one sends a log"
 
 Options is cli.Cli { folder as "FOLDER" }
 
@@ -33,6 +34,7 @@ fn Options.request(self) -> Request {
     stations: @stations,
     contacts: @contacts else contest.usual_contact_count(@stations),
     faults: Counts { duplicates: @dupes, misheard_calls: @misheard, wrong_serials: @wrong_serials },
+    no_log: @no_log,
   }
 }
 
@@ -57,6 +59,7 @@ fn save(folder: Path, made: Contest, start: Saturday) {
 
   file_trees.save_tree_with(folder, options, (edit tree) => {
     for id, station in made.book.stations {
+      if not station.sends_log() { continue }
       text = cabrillo.log_text(station, made.book.logs[id], start)
       tree.add_file("logs/{station.call}.log", fill: add => add(text))
     }
@@ -67,13 +70,25 @@ fn save(folder: Path, made: Contest, start: Saturday) {
 }
 
 fn summary(request: Request) -> Text {
-  [
-    Int(request.stations).with_noun("log", "logs"),
+  var parts: List<Text> = [
+    (Int(request.stations) - request.no_log).with_noun("log", "logs"),
     request.contacts.with_noun("contact", "contacts"),
     request.faults.duplicates.with_noun("dupe", "dupes"),
     request.faults.misheard_calls.with_noun("misheard call", "misheard calls"),
     request.faults.wrong_serials.with_noun("wrong serial", "wrong serials"),
-  ].join(", ")
+  ]
+
+  if request.no_log > 0 {
+    parts.push(request.no_log.with_noun("station with no log", "stations with no log"))
+  }
+
+  parts.join(", ")
+}
+
+fn advice_on_faults(request: Request, excess: TooManyFaults) -> Text {
+  place = if excess.room < request.contacts { " in a log that's sent" } else { "" }
+  "each fault needs a contact of its own{place}, so ask for at most {excess.room} in all, "
+    + "not {request.faults.total()}"
 }
 
 fn report_error(exit_code: u8, message: Str) -> u8 {
@@ -94,8 +109,7 @@ fn main() -> u8 {
     return report_error(2, match e {
       BandFull(full) => "{full.band.label} can't hold its share of {request.contacts} contacts "
         + "without duplicates, so raise --stations or lower --contacts"
-      TooManyFaults(excess) => "each fault needs a contact of its own, so ask for at most "
-        + "{request.contacts} in all, not {excess.faults}"
+      TooManyFaults(excess) => advice_on_faults(request, excess)
     })
   }
 

@@ -85,6 +85,31 @@ test "the summary counts each kind of fault" with scenarios {
   })
 }
 
+test "a station with no log has no file, and its contacts stay in the other logs" with scenarios {
+  with_tool(() => {
+    expect run_command("whole --stations 2").exit_code == 0
+    expect run_command("out --stations 2 --no-log 1").stdout
+      == "1 log, 2 contacts, 0 dupes, 0 misheard calls, 0 wrong serials, 1 station with no log\n"
+    sent = ["G4NR", "OH2HLX"].filter(call => read_file("out/logs/{call}.log") is not none)
+    expect sent.size == 1
+    expect read_file("out/logs/{sent[0]}.log") == read_file("whole/logs/{sent[0]}.log")
+    expect read_file("out/rates.svg") == read_file("whole/rates.svg")
+  })
+}
+
+test "refuses to withhold every log, or to put faults where nobody would see them" with scenarios {
+  with_tool(() => {
+    expect run_command("out --stations 5 --no-log {each(5, 6)}")
+      == refusal(2, "--no-log has to be less than --stations, so that one sends a log (see --help)")
+    expect run_command("out --seed 3 --stations 3 --no-log 2 --misheard 5") == refusal(
+      2,
+      "each fault needs a contact of its own in a log that's sent, so ask for at most 4 in all, "
+        + "not 5",
+    )
+    expect read_file("out/key.csv") is none
+  })
+}
+
 test "all 64 bits of the seed count" with scenarios {
   with_tool(() => {
     expect run_command("low --stations 2 --seed 1").exit_code == 0

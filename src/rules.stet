@@ -2,6 +2,7 @@
 import ./contacts { Contact }
 import ./logbook { Line, Logbook, is_line_of }
 import ./openings { Openings }
+import ./stations { Station }
 
 // Every true contact is in both logs, with its band, mode and frequency, at each station's time.
 pub spec fn has_every_contact(book: Logbook, contacts: [Contact]) -> Bool {
@@ -71,6 +72,32 @@ pub spec fn has_one_fault_per_contact(book: Logbook) -> Bool {
       }
     }
   }
+}
+
+// A mistake is in a log that's sent, and a dupe is in at least one.
+pub spec fn has_faults_only_in_sent_logs(book: Logbook) -> Bool {
+  every id, log in book.logs {
+    every i, line in log {
+      (is_sender(book.stations, id)
+          or (not is_misheard(book, line) and line.received == book.other_side(line).sent))
+        and every j in 0..i {
+          not is_same_meeting(line, log[j]) or can_take_a_fault(book.stations, id, line.partner)
+        }
+    }
+  }
+}
+
+pub spec fn is_sender(stations: [Station], id: Int) -> Bool {
+  stations.get(id) is some(station) and station.role is :sends_log
+}
+
+// Whether a contact between these two stations can.
+pub spec fn can_take_a_fault(stations: [Station], a: Int, b: Int) -> Bool {
+  is_sender(stations, a) or is_sender(stations, b)
+}
+
+pub spec fn room_for_faults(stations: [Station], contacts: [Contact]) -> Int {
+  contacts.count(contact => can_take_a_fault(stations, contact.runner, contact.caller))
 }
 
 // A log only has a call twice on a band and mode if that station was really worked twice.

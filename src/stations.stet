@@ -17,6 +17,8 @@ pub data Station {
   role: Role = :sends_log,
 }
 
+pub fn Station.sends_log(self) -> Bool { @role is :sends_log }
+
 pub fn pair_count(station_count: Size) -> i128 { i128(station_count) * (station_count - 1) / 2 }
 
 // A call is a prefix, one of the digits that the prefix is issued with, and some letters.
