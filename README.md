@@ -12,7 +12,8 @@ Build it with `stet build`, which writes tmp/main. Then:
 | Option | What it sets | Default |
 |-|-|-|
 | `--seed N` | The same seed and options give the same files | 1 |
-| `--stations N` | How many stations there are. Each sends in a log | 100 |
+| `--stations N` | How many stations take part | 100 |
+| `--no-log N` | How many of them send no log, mostly the less active. At least one has to send one | 0 |
 | `--contacts N` | How many contacts they make in all, not counting dupes | 150 × stations, or stations × (stations − 1) if that's fewer |
 | `--dupes N` | How many contacts are made a second time | 0 |
 | `--misheard N` | How many calls are logged wrongly | 0 |
@@ -25,18 +26,20 @@ of 10,000 stations and 1.5 million contacts takes about 4 seconds and 530 MB of 
 ## What it writes
 The folder has to be new or empty, and appears whole or not at all.
 
-- **logs/CALL.log** is each station's log, in Cabrillo 3.0.
+- **logs/CALL.log** is each log that's sent, in Cabrillo 3.0.
 - **rates.svg** shows the contacts in each hour on each band, beside the band's opening.
 - **key.csv** has a row for each faulty line, in order of log and serial. In `faulty`, it begins:
 
-      log,serial,date,time,band,mode,call,fault,logged,correct,repeats
-      9A1UTL,057,2027-01-09,1344,20m,CW,UA6GAX,wrong_serial,162,163,
-      9A1UTL,273,2027-01-10,2253,160m,PH,G4NB,dupe,,,178
-      9A2FZN,230,2027-01-09,1925,80m,PH,ES1RTT,misheard_call,ES1RTT,ES1RTP,
+      log,serial,date,time,band,mode,call,fault,logged,correct,repeats,checkable
+      9A1UTL,057,2027-01-09,1344,20m,CW,UA6GAX,wrong_serial,162,163,,yes
+      9A1UTL,273,2027-01-10,2253,160m,PH,G4NB,dupe,,,178,yes
+      9A2FZN,230,2027-01-09,1925,80m,PH,ES1RTT,misheard_call,ES1RTT,ES1RTP,,yes
 
   `log` and `serial` name the line, by its station and the serial that it sent. A dupe is a call
   that's already in that log on the same band and mode, and `repeats` is the earlier line's serial.
-  Both stations log a dupe, so it has two rows.
+  Both stations log a dupe, so it has a row for each of their logs that's sent. `checkable` is `no`
+  for a misheard call or a wrong serial when the station really worked sent no log, since a checker
+  can't confirm those.
 
 ## How far to trust it
 **Proved,** of every contest that the command goes on to save, before it's turned into text:

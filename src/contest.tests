@@ -99,9 +99,15 @@ fn check_logs(calls: [Text], senders: [Text], logs: [List<Qso>]) -> List<Text> {
         continue
       }
 
-      if repeated is some(first) { rows.push("{row},dupe,,,{first.sent}") }
-      if qso.call != other.own { rows.push("{row},misheard_call,{qso.call},{other.own},") }
-      if qso.received != other.sent { rows.push("{row},wrong_serial,{qso.received},{other.sent},") }
+      checkable = if senders.has(other.own) { "yes" } else { "no" }
+      if repeated is some(first) { rows.push("{row},dupe,,,{first.sent},yes") }
+      if qso.call != other.own {
+        rows.push("{row},misheard_call,{qso.call},{other.own},,{checkable}")
+      }
+
+      if qso.received != other.sent {
+        rows.push("{row},wrong_serial,{qso.received},{other.sent},,{checkable}")
+      }
     }
 
     // A contact is repeated once at most, and then has no mistake either time.

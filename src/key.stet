@@ -6,6 +6,7 @@ import ./calendar { Saturday, date_of, time_of }
 import ./faults { Fault }
 import ./logbook { Line, Logbook }
 import ./rules { is_sender }
+import ./stations { Station }
 
 // A fault, and the position in its log of the line that has it.
 pub data Finding { at: Size, fault: Fault }
@@ -71,7 +72,7 @@ pub fn findings_in(book: Logbook, id: Size) -> List<Finding> {
   findings
 }
 
-const header = "log,serial,date,time,band,mode,call,fault,logged,correct,repeats"
+const header = "log,serial,date,time,band,mode,call,fault,logged,correct,repeats,checkable"
 
 // No cell can hold a comma or a quote.
 pub fn csv_text(book: Logbook, findings: [List<Finding>], start: Saturday) -> Text {
@@ -86,11 +87,26 @@ pub fn csv_text(book: Logbook, findings: [List<Finding>], start: Saturday) -> Te
       when = "{date_of(start, line.minute)},{time_of(line.minute)}"
       contact = "{line.channel.band.label},{line.channel.mode.code},{line.call}"
       fault = "{finding.fault.label},{details(book, line, finding.fault, first_serials)}"
-      text.add("{book.stations[id].call},{serial_text(line.sent)},{when},{contact},{fault}\n")
+      checkable = if is_checkable(finding.fault, book.stations[line.partner]) {
+        "yes"
+      } else {
+        "no"
+      }
+
+      place = "{book.stations[id].call},{serial_text(line.sent)}"
+      text.add("{place},{when},{contact},{fault},{checkable}\n")
     }
   }
 
   text
+}
+
+// Whether the logs that are sent are enough to confirm the fault.
+fn is_checkable(fault: Fault, really_worked: Station) -> Bool {
+  match fault {
+    :duplicate => true
+    :misheard_call | :wrong_serial => really_worked.sends_log()
+  }
 }
 
 // For each call and channel in a log, the serial of the first line that has them.

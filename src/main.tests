@@ -34,7 +34,7 @@ test "saves a chart of the rates" with scenarios {
   })
 }
 
-const key_header = "log,serial,date,time,band,mode,call,fault,logged,correct,repeats\n"
+const key_header = "log,serial,date,time,band,mode,call,fault,logged,correct,repeats,checkable\n"
 
 test "the key is empty unless faults are asked for" with scenarios {
   with_tool(() => {
@@ -49,8 +49,8 @@ test "the key lists a duplicate for both logs" with scenarios {
       == "2 logs, 2 contacts, 1 dupe, 0 misheard calls, 0 wrong serials\n"
     expect read_file("out/key.csv")
       == key_header
-        + "G4NR,002,2027-01-09,1308,40m,CW,OH2HLX,dupe,,,001\n"
-        + "OH2HLX,002,2027-01-09,1308,40m,CW,G4NR,dupe,,,001\n"
+        + "G4NR,002,2027-01-09,1308,40m,CW,OH2HLX,dupe,,,001,yes\n"
+        + "OH2HLX,002,2027-01-09,1308,40m,CW,G4NR,dupe,,,001,yes\n"
   })
 }
 
@@ -58,7 +58,7 @@ test "the key gives a misheard call beside the true one" with scenarios {
   with_tool(() => {
     expect run_command("out --stations 2 --misheard 1").exit_code == 0
     expect read_file("out/key.csv")
-      == key_header + "OH2HLX,001,2027-01-09,1308,40m,CW,G5NR,misheard_call,G5NR,G4NR,\n"
+      == key_header + "OH2HLX,001,2027-01-09,1308,40m,CW,G5NR,misheard_call,G5NR,G4NR,,yes\n"
   })
 }
 
@@ -66,7 +66,16 @@ test "the key gives a wrong serial beside the true one" with scenarios {
   with_tool(() => {
     expect run_command("out --stations 2 --wrong-serials 1").exit_code == 0
     expect read_file("out/key.csv")
-      == key_header + "OH2HLX,001,2027-01-09,1308,40m,CW,G4NR,wrong_serial,002,001,\n"
+      == key_header + "OH2HLX,001,2027-01-09,1308,40m,CW,G4NR,wrong_serial,002,001,,yes\n"
+  })
+}
+
+test "a mistake can't be checked if the other station sent no log, but a dupe can" with scenarios {
+  (option, ending) = each(("--misheard", ",no"), ("--wrong-serials", ",no"), ("--dupes", ",yes"))
+  with_tool(() => {
+    expect run_command("out --stations 2 --no-log 1 {option} 1").exit_code == 0
+    rows = (read_file("out/key.csv") else "").lines()
+    expect rows.size == 2 and rows[1].ends_with(ending)
   })
 }
 
