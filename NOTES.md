@@ -28,7 +28,7 @@
 - Each station's clock is fast by a fixed amount under a minute. Logs are in order of time, and inside the contest.
 - A station with no contacts still sends a log, unless `--no-log` draws it.
 - `--no-log` goes by how active a station tends to be, which also sets its power category, and not by its number of contacts. A higher `--no-log` keeps the stations that a lower one drew.
-- A unique's time and band come from the openings. It works the station that last held a frequency on that band, on that frequency and mode, among those that send a log, have made no contact elsewhere since, and were there in the last 30 minutes. Failing that, it works one that answered a call there. Failing that too, it works any station that sends a log, on a new frequency unless that station's last contact was on the band.
+- A unique's time and band come from the openings. It works the station that last held a frequency on that band, on that frequency and mode, among those that send a log and have made no true contact elsewhere since. Failing that, it works one that answered a call there. Failing that too, it works any station that sends a log, on that station's last frequency on the band, or else a new one.
 - Uniques never crowd a band. Faults don't move them, but `--no-log` may change whom they work.
 - The chart counts each contact once, logged or not, including dupes and uniques. It goes by the clock of the station whose call sorts first, but never by a unique's. Its number of stations includes the uniques and those with no log.
 - The folder can't be the current one, by any name, since it's replaced as a whole. Nor can it be a link, and its parent has to exist.

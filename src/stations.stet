@@ -8,7 +8,8 @@ pub type Activity = Int where 1 <= it <= 10
 // of a contact within one minute of each other.
 pub type ClockError = Int where 0 <= it < 60
 
-pub type Role = sends_log | no_log
+// A unique makes one contact, and sends no log either.
+pub type Role = sends_log | no_log | unique
 
 pub data Station {
   call: Text,
@@ -76,9 +77,9 @@ pub fn enter(count: Size, seed: u64) -> List<Station> {
   for _ in 0..count {
     invariant every station in stations { calls.has(station.call) }
 
-    call = unused_call(calls, edit rng)
-    calls.add(call)
-    stations.push(Station { call, activity: draw_activity(edit rng), clock_error: rng.below(60) })
+    station = draw_station(calls, :sends_log, edit rng)
+    calls.add(station.call)
+    stations.push(station)
   }
 
   stations.sort_by(station => station.call[..])
@@ -100,6 +101,33 @@ pub fn withhold_logs(take stations: List<Station>, count: Size, seed: u64) -> Li
   var drawn = stations
   for id in least_keen_first[..count] { drawn[id].role = :no_log }
   drawn
+}
+
+// The uniques come after the entrants, in no order, so that a call says nothing about its time.
+pub fn add_uniques(entrants: [Station], count: Size, seed: u64) -> List<Station> {
+  claim result.size == entrants.size + count
+  claim every id, station in result {
+    if id < entrants.size { station == entrants[id] } else { station.role is :unique }
+  }
+
+  claim if have_different_calls(entrants) { have_different_calls(result) }
+
+  var rng = random.new(seed), stations = copy entrants
+  var calls = Set.of(entrants.map(station => station.call))
+  for _ in 0..count {
+    invariant every station in stations { calls.has(station.call) }
+
+    station = draw_station(calls, :unique, edit rng)
+    calls.add(station.call)
+    stations.push(station)
+  }
+
+  stations
+}
+
+fn draw_station(taken: Set<Text>, role: Role, edit rng: random.Rng) -> Station {
+  call = unused_call(taken, edit rng)
+  Station { call, activity: draw_activity(edit rng), clock_error: rng.below(60), role }
 }
 
 fn unused_call(taken: Set<Text>, edit rng: random.Rng) -> Text {

@@ -44,3 +44,10 @@ test "the seed decides who sends no log" {
   entrants = enter(100, 1)
   expect without_logs(entrants, 20, 1) != without_logs(entrants, 20, 2)
 }
+
+test "uniques have ordinary calls of their own, in no order" {
+  calls = add_uniques(enter(5000, 1), 5000, 2).map(station => station.call)
+  expect Set.of(calls).size == 10_000
+  expect calls.all(call => looks_like_a_call(call))
+  expect not calls[5000..].is_sorted()
+}
