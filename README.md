@@ -14,7 +14,8 @@ Build it with `stet build`, which writes tmp/main. Then:
 | `--seed N` | The same seed and options give the same files | 1 |
 | `--stations N` | How many stations take part | 100 |
 | `--no-log N` | How many of them send no log, mostly the less active. At least one has to send one | 0 |
-| `--contacts N` | How many contacts they make in all, not counting dupes | 150 × stations, or stations × (stations − 1) if that's fewer |
+| `--uniques N` | How many more stations make just one contact, and send no log | 0 |
+| `--contacts N` | How many contacts there are in all, not counting dupes or uniques | 150 × stations, or stations × (stations − 1) if that's fewer |
 | `--dupes N` | How many contacts are made a second time | 0 |
 | `--misheard N` | How many calls are logged wrongly | 0 |
 | `--wrong-serials N` | How many received serials are logged wrongly | 0 |

@@ -29,7 +29,8 @@ table color(band: Band) -> Str {
 // Both lists are in contacts per hour. `predicted` has a point every `minutes_between_points`.
 data Panel { band: Band, counted: List<Int>, predicted: List<F64> }
 
-// A contact is counted once, at the time in the log whose call comes first, sent or not.
+// A contact is counted once, at the time in the log that comes first, sent or not. The logs are in
+// order of their calls, with the uniques last.
 fn hourly_counts(book: Logbook, band: Band) -> List<Int> {
   var counts = List.filled(contest_hours, 0)
   for id, log in book.logs {

@@ -6,8 +6,9 @@ import ./key { Finding }
 import ./logbook { Logbook }
 import ./openings { Openings }
 import ./rules
-import ./stations
+import ./stations { Station }
 import ./traffic
+import ./uniques
 
 pub type StationCount = u32 where it >= 2
 
@@ -16,7 +17,8 @@ pub data Request {
   stations: StationCount,
   contacts: Size,
   faults: Counts,
-  no_log: Size = 0,  // How many of the stations send no log.
+  no_log: Size = 0,   // How many of the stations send no log.
+  uniques: Size = 0,  // These stations, and their contacts, are in addition.
 } where no_log < stations
 
 pub type Contest {
@@ -24,6 +26,7 @@ pub type Contest {
   pub readonly book: Logbook,
   pub readonly findings: List<List<Finding>>,  // The faults in each log, if it's sent.
   true_contacts: ProofOnly<List<Contact>>,
+  entrants_contacts: ProofOnly<List<Contact>>,  // The true contacts that aren't with a unique.
 }
   // The findings are the faults of these very logs.
   claim key.is_key_to(@book, @findings)
@@ -34,6 +37,8 @@ pub type Contest {
   claim rules.has_no_other_line(@book, @true_contacts)
   claim rules.has_dupes_on_time(@book, @true_contacts)
   claim rules.is_in_order_of_time(@book)
+  claim every contact in @entrants_contacts { @true_contacts.has(contact) }
+  claim rules.has_one_contact_per_unique(@book)
 
   // No fault hides another, or makes one that wasn't meant.
   claim stations.have_different_calls(@book.stations)
@@ -73,10 +78,24 @@ pub fn generate(request: Request) -> Contest {
     result.book.stations.count(station => station.role is :no_log) == request.no_log
   }
 
-  claim if succeeds { result.book.stations.size == request.stations }
-  claim if succeeds { result.true_contacts.size == request.contacts }
   claim if succeeds {
-    result.book.logs.sum(log => log.size) == 2 * (request.contacts + request.faults.duplicates)
+    result.book.stations.size == request.stations + request.uniques
+  }
+
+  claim if succeeds {
+    every id, station in result.book.stations {
+      (station.role is :unique) == (id >= request.stations)
+    }
+  }
+
+  claim if succeeds { result.entrants_contacts.size == request.contacts }
+  claim if succeeds {
+    result.true_contacts.size == request.contacts + request.uniques
+  }
+
+  claim if succeeds {
+    result.book.logs.sum(log => log.size)
+      == 2 * (request.contacts + request.uniques + request.faults.duplicates)
   }
 
   // This one holds because it's checked on every call.
@@ -90,9 +109,15 @@ pub fn generate(request: Request) -> Contest {
   entrants = stations.enter(request.stations, seeds.next())
   room = traffic.room_on_a_band(request.stations)
   slots = traffic.draw(openings, request.contacts, room, seeds.next())
-  true_contacts = contacts.arrange(entrants, openings, slots, seeds.next())
+  arranged = contacts.arrange(entrants, openings, slots, seeds.next())
+  spec between_entrants = arranged
   fault_seed = seeds.next()
-  everyone = stations.withhold_logs(entrants, request.no_log, seeds.next())
+  field = stations.withhold_logs(entrants, request.no_log, seeds.next())
+  everyone = stations.add_uniques(field, request.uniques, seeds.next())
+
+  // A unique can't make a dupe, so any band has room for them all.
+  unique_slots = traffic.draw(openings, request.uniques, request.uniques, seeds.next())
+  true_contacts = uniques.add_contacts(everyone, arranged, unique_slots, seeds.next())
   book = faults.log_with_faults(everyone, true_contacts, request.faults, fault_seed)
 
   findings = List.filled_by(book.logs.size, id => key.findings_in(book, id))
@@ -102,7 +127,13 @@ pub fn generate(request: Request) -> Contest {
 
   proof dupes_use_open_bands(book, true_contacts, openings)
   proof dupes_stay_in_band(book, true_contacts)
-  Contest { openings, book, findings, true_contacts: proof_only(true_contacts) }
+  Contest {
+    openings,
+    book,
+    findings,
+    true_contacts: proof_only(true_contacts),
+    entrants_contacts: proof_only(between_entrants),
+  }
 }
 
 // Asking for faults leaves the seed's stations, openings and true contacts as they were.
@@ -112,6 +143,22 @@ pub proof fn faults_change_nothing_else(request: Request, other_faults: Counts) 
     one.book.stations == other.book.stations
       and one.openings == other.openings
       and one.true_contacts == other.true_contacts
+  }
+}
+
+// Whatever is asked for, a seed has the same entrants, openings and contacts between entrants.
+// Nothing but their number decides which of them send no log.
+pub proof fn incomplete_logs_change_nothing_else(request: Request, changed: Request) {
+  require changed.seed == request.seed, changed.stations == request.stations
+  require changed.contacts == request.contacts
+  claim if generate(request) returns one and generate(changed) returns other {
+    one.openings == other.openings
+      and one.entrants_contacts == other.entrants_contacts
+      and every id in 0..Int(request.stations) {
+        (was, now) = (one.book.stations[id], other.book.stations[id])
+        Station { ..now, role: was.role } == was
+          and (now.role == was.role or changed.no_log != request.no_log)
+      }
   }
 }
 

@@ -3,6 +3,7 @@
 import time
 import ./bands { Band }
 import ./cabrillo
+import ./logbook { Line }
 
 // A QSO line's words.
 data Qso {
@@ -140,8 +141,14 @@ fn check_contest(request: Request) {
   expect key.csv_text(made.book, made.findings, saturday).lines()[1..].join("\n") == rows.join("\n")
 
   asked = request.faults
-  expect logs.size == request.stations and senders.size == request.stations - request.no_log
-  expect logs.sum(log => log.size) == 2 * (request.contacts + asked.duplicates)
+  expect Set.of(calls).size == request.stations + request.uniques
+  expect senders.size == request.stations - request.no_log
+  expect logs.sum(log => log.size) == 2 * (request.contacts + request.uniques + asked.duplicates)
+  for log in logs[request.stations..] {
+    expect log.size == 1 and senders.has(log[0].call) and not senders.has(log[0].own)
+    expect not rows.any(row => row.contains(",{log[0].own},"))
+  }
+
   expect Set.of(rows.filter(row => row.contains(",dupe,")).map(row => meeting_in(row))).size
     == asked.duplicates
   expect rows.count(row => row.contains(",misheard_call,")) == asked.misheard_calls
@@ -163,9 +170,9 @@ test "a plain checker finds just the faults in the key" (
   check_contest(Request { seed, stations: station_count, contacts: contact_count, faults: counts })
 }
 
-// Counts the contacts that are in at least this many sent logs.
+// Counts the contacts that are in at least this many sent logs, leaving out uniques.
 fn contacts_in_logs(request: Request, least: Int) -> Size {
-  book = generate(Request { ..request, faults: Counts {} }).book
+  book = generate(Request { ..request, faults: Counts {}, uniques: 0 }).book
   var lines = 0
   for id, log in book.logs {
     lines += log.count(
@@ -179,7 +186,7 @@ fn contacts_in_logs(request: Request, least: Int) -> Size {
 test "with logs missing, faults can fill every contact that's in a sent log, and no more" (
   seed: u64,
   station_count: FewStations,
-  wanted: [u8; 3],
+  wanted: [u8; 4],
 ) {
   clean = Request {
     seed,
@@ -187,6 +194,7 @@ test "with logs missing, faults can fill every contact that's in a sent log, and
     contacts: usual_contact_count(station_count),
     faults: Counts {},
     no_log: Int(wanted[0]) % station_count,
+    uniques: Int(wanted[3]) % 20,
   }
 
   room = contacts_in_logs(clean, 1)
@@ -204,8 +212,14 @@ test "it does so too when every contact has a fault, or none has" {
   check_contest(Request { seed: 5, stations: 20, contacts: 600, faults: counts })
 }
 
-test "a contest may have no contacts" {
-  check_contest(Request { seed: 1, stations: 2, contacts: 0, faults: Counts {} })
+test "a contest may have no contacts, or only uniques" {
+  check_contest(Request {
+    seed: 1,
+    stations: 2,
+    contacts: 0,
+    faults: Counts {},
+    uniques: each(0, 40),
+  })
 }
 
 test "asking for faults doesn't change the true contacts" {
@@ -228,8 +242,36 @@ test "--no-log changes nothing in any log" {
   expect log_texts(generate(Request { ..whole, no_log: each(1, 19) })) == log_texts(generate(whole))
 }
 
+test "uniques only add lines, which are nearly all on the frequency of the line before" {
+  plain = Request { seed: each(1, 2), stations: 100, contacts: 9900, faults: Counts {}, no_log: 20 }
+  (before, after) = (generate(plain).book, generate(Request { ..plain, uniques: 1000 }).book)
+  expect after.stations[..100] == before.stations
+  var on_frequency = 0
+  for id, log in after.logs[..100] {
+    expect log.filter(line => line.partner < 100).map(line => without_serials(line))
+      == before.logs[id].map(line => without_serials(line))
+    for at in 1..log.size {
+      on_frequency += Int(log[at].partner >= 100 and log[at].kilohertz == log[at - 1].kilohertz)
+    }
+  }
+
+  expect on_frequency >= 980
+}
+
+fn without_serials(line: Line) -> Text {
+  "{line.minute} {line.kilohertz} {line.channel.mode.code} {line.call}"
+}
+
 test "the finished logs' rates follow the contest's openings, give or take chance" {
-  made = generate(Request { seed: each(1, 2), stations: 100, contacts: 9900, faults: Counts {} })
+  unique_count = each(0, 9000)
+  made = generate(Request {
+    seed: each(1, 2),
+    stations: 100,
+    contacts: 9900 - unique_count,
+    faults: Counts {},
+    uniques: unique_count,
+  })
+
   lines = made.book.logs.flat_map(log => log)
   for band in Band.all {
     minutes = lines.filter(line => line.channel.band == band).map(line => line.minute)

@@ -107,9 +107,13 @@ fn who_errs(book: Logbook, contact: Contact, edit rng: random.Rng) -> Size {
   if rng.chance(0.5) { runner } else { caller }
 }
 
-// Counts the sent logs in which a fault on this contact could show.
+// Counts the sent logs in which this contact could have a fault.
 fn logs_for_faults(stations: [Station], contact: Contact) -> Int {
-  Int(stations[contact.runner].sends_log()) + Int(stations[contact.caller].sends_log())
+  match (stations[contact.runner].role, stations[contact.caller].role) {
+    (:unique, _) | (_, :unique) | (:no_log, :no_log) => 0
+    (:sends_log, :no_log) | (:no_log, :sends_log) => 1
+    (:sends_log, :sends_log) => 2
+  }
 }
 
 // Returns the true contacts and their duplicates, in order of time.

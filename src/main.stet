@@ -16,10 +16,12 @@ import ./traffic { BandFull }
 // Generates the logs of an amateur radio contest, in a new or empty FOLDER.
 data Options {
   folder: cli.File,
-  seed: u64 = 1,  // the same seed and options give the same files
+  seed: u64 = 1,                 // the same seed and options give the same files
   stations: StationCount = 100,  // how many stations take part
-  no_log: Size = 0,  // how many of them send no log
-  contacts: Size?,  // how many contacts they make in all, or by default up to 150 a station
+  no_log: Size = 0,              // how many of them send no log
+  uniques: Size = 0,             // how many more stations make one contact each, and send no log
+  // how many contacts there are without uniques, or by default up to 150 a station
+  contacts: Size?,
   dupes: Size = 0,  // how many duplicate contacts to add
   misheard: Size = 0,  // how many calls to log wrongly
   wrong_serials: Size = 0,  // how many received serials to log wrongly
@@ -35,6 +37,7 @@ fn Options.request(self) -> Request {
     contacts: @contacts else contest.usual_contact_count(@stations),
     faults: Counts { duplicates: @dupes, misheard_calls: @misheard, wrong_serials: @wrong_serials },
     no_log: @no_log,
+    uniques: @uniques,
   }
 }
 
@@ -82,6 +85,7 @@ fn summary(request: Request) -> Text {
     parts.push(request.no_log.with_noun("station with no log", "stations with no log"))
   }
 
+  if request.uniques > 0 { parts.push(request.uniques.with_noun("unique", "uniques")) }
   parts.join(", ")
 }
 

@@ -119,6 +119,19 @@ test "refuses to withhold every log, or to put faults where nobody would see the
   })
 }
 
+test "a unique is in a log and in the chart, but not in the summary's contacts" with scenarios {
+  with_tool(() => {
+    expect run_command("out --stations 2 --no-log 1 --uniques 1 --dupes 1 --misheard 1").stdout
+      == "1 log, 2 contacts, 1 dupe, 1 misheard call, 0 wrong serials, 1 station with no log, "
+        + "1 unique\n"
+    logs = ["G4NR", "OH2HLX"].filter_map(call => read_file("out/logs/{call}.log"))
+    expect logs.map(log => log.count("QSO:")) == [4]
+
+    chart_text = read_file("out/rates.svg") else ""
+    expect chart_text.contains("3 stations, 4 contacts") and chart_text.contains("logged or not")
+  })
+}
+
 test "all 64 bits of the seed count" with scenarios {
   with_tool(() => {
     expect run_command("low --stations 2 --seed 1").exit_code == 0

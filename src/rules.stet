@@ -74,17 +74,28 @@ pub spec fn has_one_fault_per_contact(book: Logbook) -> Bool {
   }
 }
 
-// A mistake is in a log that's sent, and a dupe is in at least one.
+// A mistake is in a log that's sent, and a dupe is in at least one. Neither involves a unique.
 pub spec fn has_faults_only_in_sent_logs(book: Logbook) -> Bool {
   every id, log in book.logs {
     every i, line in log {
-      (is_sender(book.stations, id)
+      is_suitable = can_take_a_fault(book.stations, id, line.partner)
+      ((is_suitable and is_sender(book.stations, id))
           or (not is_misheard(book, line) and line.received == book.other_side(line).sent))
-        and every j in 0..i {
-          not is_same_meeting(line, log[j]) or can_take_a_fault(book.stations, id, line.partner)
-        }
+        and every j in 0..i { is_suitable or not is_same_meeting(line, log[j]) }
     }
   }
+}
+
+// A unique makes just one contact, with a station that sends a log, and sends serial 1.
+pub spec fn has_one_contact_per_unique(book: Logbook) -> Bool {
+  every id, log in book.logs {
+    not is_unique(book.stations, id)
+      or (log.size == 1 and log[0].sent == 1 and is_sender(book.stations, log[0].partner))
+  }
+}
+
+pub spec fn is_unique(stations: [Station], id: Int) -> Bool {
+  stations.get(id) is some(station) and station.role is :unique
 }
 
 pub spec fn is_sender(stations: [Station], id: Int) -> Bool {
@@ -93,7 +104,9 @@ pub spec fn is_sender(stations: [Station], id: Int) -> Bool {
 
 // Whether a contact between these two stations can.
 pub spec fn can_take_a_fault(stations: [Station], a: Int, b: Int) -> Bool {
-  is_sender(stations, a) or is_sender(stations, b)
+  (is_sender(stations, a) or is_sender(stations, b))
+    and not is_unique(stations, a)
+    and not is_unique(stations, b)
 }
 
 pub spec fn room_for_faults(stations: [Station], contacts: [Contact]) -> Int {
