@@ -21,7 +21,10 @@ pub fn log_text(station: Station, log: [Line], start: Saturday) -> Text {
     CREATED-BY: contestgen
 
     """
-  for line in log { text.add(qso_text(station.call, line, start)) }
+  for line in log {
+    if line.is_logged { text.add(qso_text(station.call, line, start)) }
+  }
+
   text + "END-OF-LOG:\n"
 }
 

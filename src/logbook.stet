@@ -1,4 +1,5 @@
-// Every station's log. A contact can only be written in two logs at once.
+// Every station's log, whether or not it's sent. A contact can only be written in two logs at once,
+// so a station that fails to log one keeps a line for it, which is marked and never printed.
 import ./bands { Channel, Minute }
 import ./contacts { Contact }
 import ./miscopy { differs_by_one_character }
@@ -12,6 +13,7 @@ pub data Line {
   sent: Size,
   call: Text,
   received: Size,
+  is_logged: Bool = true,
 
   // Where the other side of the contact is: its station, and the position in that station's log.
   partner: Size,
@@ -28,10 +30,8 @@ pub type Logbook {
 }
   claim @logs.size == @stations.size
 
-  // Serial numbers start at 1 and rise by one.
-  claim every log in @logs {
-    every at, line in log { line.sent == at + 1 }
-  }
+  // Serial numbers start at 1, and rise by one after each line that's logged.
+  claim every log in @logs { has_rising_serials(log) }
 
   // Every line has a line of its own in another log, for the same contact.
   claim every id, log in @logs {
@@ -60,6 +60,18 @@ pub type Logbook {
       every j in 0..i { log[j].number < log[i].number }
     }
   }
+
+spec fn has_rising_serials(log: [Line]) -> Bool {
+  every at, line in log {
+    line.sent == if at == 0 { 1 } else { log[at - 1].sent + Int(log[at - 1].is_logged) }
+  }
+}
+
+// So the lines that are printed have the serials 1, 2, 3 and so on, with no gap and no repeat.
+pub proof fn logged_serials_have_no_gap(book: Logbook, id: Size) {
+  require id < book.logs.size
+  claim every at, line in book.logs[id].filter(line => line.is_logged) { line.sent == at + 1 }
+}
 
 // The line is one station's side of the contact, at the time on that station's clock.
 pub spec fn is_line_of(stations: [Station], id: Int, line: Line, contact: Contact) -> Bool {
@@ -132,13 +144,15 @@ pub spec fn Logbook.is_extension_of(self, earlier: Logbook) -> Bool {
       if at < earlier.logs[id].size {
         line == earlier.logs[id][at]
       } else {
-        line.call == @stations.get(line.partner)?.call and line.received == line.partner_at + 1
+        line.call == @stations.get(line.partner)?.call
+          and line.received == @other_side(line).sent
+          and line.is_logged
       }
     }
   }
 }
 
-// Nothing has changed but what one line has for the other station's call and serial.
+// Nothing has changed but one line's copy of the other's call and serial, or whether it's logged.
 pub spec fn Logbook.differs_only_at(
   self,
   earlier: Logbook,
@@ -154,7 +168,7 @@ pub spec fn Logbook.differs_only_at(
         was = earlier.logs[id][at]
         line
           == if id == changed_id and at == changed_at {
-            Line { ..was, call: line.call, received: line.received }
+            Line { ..was, call: line.call, received: line.received, is_logged: line.is_logged }
           } else {
             was
           }
@@ -179,13 +193,28 @@ fn Logbook.next_line(self, contact: Contact, id: Size, partner: Size) -> Line {
     minute: (contact.second + @stations[id].clock_error) / 60,
     channel: contact.channel,
     kilohertz: contact.kilohertz,
-    sent: @logs[id].size + 1,
+    sent: @next_serial(id),
     call: @stations[partner].call,
-    received: @logs[partner].size + 1,
+    received: @next_serial(partner),
     partner,
     partner_at: @logs[partner].size,
     number: proof_only(@recorded.size),
   }
+}
+
+fn Logbook.next_serial(self, id: Size) -> Size {
+  last = @logs[id].last() else return 1
+  if last.is_logged { last.sent + 1 } else { last.sent }
+}
+
+// The station fails to log its latest contact, so it'll send that serial again.
+pub fn Logbook.leave_out_last(edit self, id: Size) {
+  spec at = (old @logs)[id].size - 1
+  claim @differs_only_at(old self, id, at)
+  claim @logs[id][at] == Line { ..(old @logs)[id][at], is_logged: false }
+
+  last = @logs[id].size - 1
+  @logs[id][last].is_logged = false
 }
 
 pub fn Logbook.mishear(edit self, id: Size, at: Size, take heard: Text) {

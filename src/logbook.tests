@@ -13,7 +13,9 @@ fn contact_at(second: Int, runner: Size, caller: Size) -> Contact {
 }
 
 fn Logbook.summary(self, id: Size) -> List<Text> {
-  @logs[id].map(line => "{line.minute} {line.sent} {line.call} {line.received}")
+  @logs[id]
+    .filter(line => line.is_logged)
+    .map(line => "{line.minute} {line.sent} {line.call} {line.received}")
 }
 
 test "each station logs the other's call and serial, by its own clock" {
@@ -29,4 +31,15 @@ test "the fastest clock logs the latest contact in the contest's last minute" {
   var book = three_stations()
   book.record(contact_at(2879 * 60 - 1, 0, 1))
   expect book.summary(1) == ["2879 1 DL1AA 1"]
+}
+
+test "a station that leaves a contact out sends that serial again" {
+  var book = three_stations()
+  book.record(contact_at(0, 0, 1))
+  book.leave_out_last(0)
+  book.record(contact_at(60, 0, 2))
+  book.record(contact_at(120, 1, 0))
+  expect book.summary(0) == ["1 1 OK1CC 1", "2 2 G4BB 2"]
+  expect book.summary(1) == ["0 1 DL1AA 1", "2 2 DL1AA 2"]
+  expect book.summary(2) == ["1 1 DL1AA 1"]
 }
