@@ -19,6 +19,7 @@ Build it with `stet build`, which writes tmp/main. Then:
 | `--dupes N` | How many contacts are made a second time | 0 |
 | `--misheard N` | How many calls are logged wrongly | 0 |
 | `--wrong-serials N` | How many received serials are logged wrongly | 0 |
+| `--not-in-log N` | How many contacts between two stations that send logs are left out by one | 0 |
 | `--date DATE` | The Saturday on which it starts, at 0000 UTC | 2027-01-09 |
 
 It exits with 2 if the options ask for something impossible, and with 1 if it can't save. A contest
@@ -40,7 +41,8 @@ The folder has to be new or empty, and appears whole or not at all.
   that's already in that log on the same band and mode, and `repeats` is the earlier line's serial.
   Both stations log a dupe, so it has a row for each of their logs that's sent. `checkable` is `no`
   for a misheard call or a wrong serial when the station really worked sent no log, since a checker
-  can't confirm those.
+  can't confirm those. For `not_in_log`, the row names the line that remains. The other station
+  sends that serial again in its next contact, so its log has no gap.
 
 ## How far to trust it
 **Proved,** of every contest that the command goes on to save, before it's turned into text:

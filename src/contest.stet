@@ -30,8 +30,10 @@ pub type Contest {
 }
   // The findings are the faults of these very logs.
   claim key.is_key_to(@book, @findings)
+  claim key.explains_every_missing_line(@book, @findings)
 
-  // No true contact repeats another. Each is in both logs, which have nothing else but dupes.
+  // No true contact repeats another. Each has a line in both logs, which have nothing else but
+  // dupes.
   claim contacts.has_no_repeat(@true_contacts)
   claim rules.has_every_contact(@book, @true_contacts)
   claim rules.has_no_other_line(@book, @true_contacts)
@@ -64,8 +66,10 @@ pub fn usual_contact_count(station_count: StationCount) -> Size {
 
 pub fn generate(request: Request) -> Contest {
   // Where every log is sent, faults are refused only if there are more of them than contacts.
-  spec wanted =
-    request.faults.duplicates + request.faults.misheard_calls + request.faults.wrong_serials
+  spec wanted = request.faults.duplicates
+    + request.faults.misheard_calls
+    + request.faults.wrong_serials
+    + request.faults.not_in_log
   claim if fails faults.TooManyFaults(_) and request.no_log == 0 { wanted > request.contacts }
 
   // A request that one band could hold is refused for nothing but its faults.
@@ -194,6 +198,7 @@ fn is_as_requested(book: Logbook, findings: [List<Finding>], counts: Counts) -> 
         :duplicate => counts.duplicates
         :misheard_call => counts.misheard_calls
         :wrong_serial => counts.wrong_serials
+        :not_in_log => counts.not_in_log
       }
   })
 }

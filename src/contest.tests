@@ -72,6 +72,14 @@ fn has_a_mistake(a: Qso, b: Qso) -> Bool {
   (a.call, a.received, b.call, b.received) != (b.own, b.sent, a.own, a.sent)
 }
 
+// The station that left this contact out sent the serial that its log had reached by then.
+fn check_serial_is_next(remaining: Qso, other_log: [Qso]) {
+  logged_before = number(remaining.received) - 1
+  expect 0 <= logged_before <= other_log.size
+  expect other_log[..logged_before].all(qso => qso.minute() <= remaining.minute() + 1)
+  expect other_log[logged_before..].all(qso => qso.minute() >= remaining.minute() - 1)
+}
+
 // Checks the rules about the logs, and returns the rows that their key should have.
 fn check_logs(calls: [Text], senders: [Text], logs: [List<Qso>]) -> List<Text> {
   everything = logs.flat_map(log => log)
@@ -82,6 +90,15 @@ fn check_logs(calls: [Text], senders: [Text], logs: [List<Qso>]) -> List<Text> {
     for at, qso in log {
       expect qso.own == calls[id] and qso.call != qso.own and number(qso.sent) == at + 1
       matches = everything.filter(other => is_same_contact(qso, other, calls))
+      row = "{qso.own},{qso.sent},{qso.date},{qso.time},{qso.band},{qso.mode},{qso.call}"
+      if matches.is_empty() {
+        expect senders.has(qso.own) and senders.has(qso.call)
+        check_serial_is_next(qso, logs[calls.find(qso.call) else panic("not a station")])
+        had_a_mistake.get_or_insert((qso.call, qso.band, qso.mode), []).push(true)
+        rows.push("{row},not_in_log,,,,yes")
+        continue
+      }
+
       expect matches.size == 1
       other = matches[0]
       expect qso.kilohertz == other.kilohertz and number(qso.received) > 0
@@ -89,7 +106,6 @@ fn check_logs(calls: [Text], senders: [Text], logs: [List<Qso>]) -> List<Text> {
       had_a_mistake.get_or_insert((other.own, qso.band, qso.mode), [])
         .push(has_a_mistake(qso, other))
 
-      row = "{qso.own},{qso.sent},{qso.date},{qso.time},{qso.band},{qso.mode},{qso.call}"
       repeated = log[..at].first_where(earlier => {
         (earlier.call, earlier.band, earlier.mode) == (qso.call, qso.band, qso.mode)
       })
@@ -143,7 +159,8 @@ fn check_contest(request: Request) {
   asked = request.faults
   expect Set.of(calls).size == request.stations + request.uniques
   expect senders.size == request.stations - request.no_log
-  expect logs.sum(log => log.size) == 2 * (request.contacts + request.uniques + asked.duplicates)
+  expect logs.sum(log => log.size)
+    == 2 * (request.contacts + request.uniques + asked.duplicates) - asked.not_in_log
   for log in logs[request.stations..] {
     expect log.size == 1 and senders.has(log[0].call) and not senders.has(log[0].own)
     expect not rows.any(row => row.contains(",{log[0].own},"))
@@ -153,6 +170,7 @@ fn check_contest(request: Request) {
     == asked.duplicates
   expect rows.count(row => row.contains(",misheard_call,")) == asked.misheard_calls
   expect rows.count(row => row.contains(",wrong_serial,")) == asked.wrong_serials
+  expect rows.count(row => row.contains(",not_in_log,")) == asked.not_in_log
 }
 
 type FewStations = u32 where 2 <= it <= 12
@@ -186,7 +204,7 @@ fn contacts_in_logs(request: Request, least: Int) -> Size {
 test "with logs missing, faults can fill every contact that's in a sent log, and no more" (
   seed: u64,
   station_count: FewStations,
-  wanted: [u8; 4],
+  wanted: [u8; 5],
 ) {
   clean = Request {
     seed,
@@ -197,18 +215,33 @@ test "with logs missing, faults can fill every contact that's in a sent log, and
     uniques: Int(wanted[3]) % 20,
   }
 
-  room = contacts_in_logs(clean, 1)
-  duplicates = Int(wanted[1]) % (room + 1)
-  misheard_calls = Int(wanted[2]) % (room - duplicates + 1)
-  full = Counts { duplicates, misheard_calls, wrong_serials: room - duplicates - misheard_calls }
+  (room, room_for_not_in_log) = (contacts_in_logs(clean, 1), contacts_in_logs(clean, 2))
+  not_in_log = min(Int(wanted[4]), room_for_not_in_log)
+  left = room - not_in_log
+  duplicates = Int(wanted[1]) % (left + 1)
+  misheard_calls = Int(wanted[2]) % (left - duplicates + 1)
+  wrong_serials = left - duplicates - misheard_calls
+  full = Counts { duplicates, misheard_calls, wrong_serials, not_in_log }
   check_contest(Request { ..clean, faults: full })
 
-  excess = Request { ..clean, faults: Counts { ..full, duplicates: duplicates + 1 } }
-  expect generate(excess) fails faults.TooManyFaults { room: offered } and offered == room
+  refusal = faults.TooManyFaults { room, room_for_not_in_log }
+  for counts in [
+    Counts { ..full, duplicates: duplicates + 1 },
+    Counts { not_in_log: room_for_not_in_log + 1 },
+  ] {
+    expect generate(Request { ..clean, faults: counts }) fails faults.TooManyFaults(why)
+      and why == refusal
+  }
 }
 
 test "it does so too when every contact has a fault, or none has" {
-  counts = each(Counts {}, Counts { duplicates: 200, misheard_calls: 200, wrong_serials: 200 })
+  counts = each(
+    Counts {},
+    Counts { duplicates: 200, misheard_calls: 200, wrong_serials: 200 },
+    Counts { duplicates: 150, misheard_calls: 150, wrong_serials: 150, not_in_log: 150 },
+    Counts { not_in_log: 600 },
+  )
+
   check_contest(Request { seed: 5, stations: 20, contacts: 600, faults: counts })
 }
 

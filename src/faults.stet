@@ -13,18 +13,33 @@ pub table Fault | label: Str {
   duplicate     | "dupe"
   misheard_call | "misheard_call"
   wrong_serial  | "wrong_serial"
+  not_in_log    | "not_in_log"
 }
 
 // How many faults of each kind to inject.
-pub data Counts { duplicates: Size = 0, misheard_calls: Size = 0, wrong_serials: Size = 0 }
+pub data Counts {
+  duplicates: Size = 0,
+  misheard_calls: Size = 0,
+  wrong_serials: Size = 0,
+  not_in_log: Size = 0,
+}
 
 // Each fault gets a contact of its own, so that one can't hide another. For example, a duplicate
 // of a contact whose call was misheard wouldn't look like a duplicate in that log.
 pub data TooManyFaults {
-  room: Size,  // How many contacts could take a fault.
+  room: Size,                 // How many contacts could take a fault.
+  room_for_not_in_log: Size,  // How many of those are in two logs that are sent.
 }
 
-pub fn Counts.total(self) -> Int { @duplicates + @misheard_calls + @wrong_serials }
+pub fn Counts.total(self) -> Int { @duplicates + @misheard_calls + @wrong_serials + @not_in_log }
+
+// A contact that could be left out could take any other fault, so these two limits are all there
+// are.
+spec fn is_too_many(counts: Counts, stations: [Station], contacts: [Contact]) -> Bool {
+  counts.not_in_log > rules.room_for_not_in_log(stations, contacts)
+    or counts.duplicates + counts.misheard_calls + counts.wrong_serials + counts.not_in_log
+      > rules.room_for_faults(stations, contacts)
+}
 
 // A contact, which may be a duplicate or have something that one of its stations will get wrong.
 data Planned { contact: Contact, fault: Fault? = none }
@@ -37,7 +52,12 @@ pub fn log_with_faults(
   seed: u64,
 ) -> Logbook {
   proved require is_in_time_order(contacts)
-  claim fails == (counts.total() > rules.room_for_faults(stations, contacts))
+  claim fails == is_too_many(counts, stations, contacts)
+  claim if fails TooManyFaults(excess) {
+    excess.room == rules.room_for_faults(stations, contacts)
+      and excess.room_for_not_in_log == rules.room_for_not_in_log(stations, contacts)
+  }
+
   claim if succeeds { result.stations == stations }
   claim if succeeds {
     result.logs.sum(log => log.size) == 2 * (contacts.size + counts.duplicates)
@@ -87,6 +107,8 @@ fn write_logs(stations: [Station], schedule: [Planned], edit rng: random.Rng) ->
     spec faultless = book
     if planned.fault == :misheard_call {
       ears.mishear(edit book, id, at, edit rng)
+    } else if planned.fault == :not_in_log {
+      book.leave_out_last(id)
     } else {
       sent = book.true_serial(book.logs[id][at])
       book.miscopy_serial(id, at, miscopy.wrong_serial(sent, contact.channel.mode, edit rng))
@@ -104,8 +126,17 @@ fn who_errs(book: Logbook, contact: Contact, edit rng: random.Rng) -> Size {
   (runner, caller) = (contact.runner, contact.caller)
   if not book.stations[runner].sends_log() { return caller }
   if not book.stations[caller].sends_log() { return runner }
-  if rng.chance(0.5) { runner } else { caller }
+
+  // A serial that's sent again should reach the other log, so its sender is the one that errs.
+  match (is_resending(book.logs[runner]), is_resending(book.logs[caller])) {
+    (true, false) => runner
+    (false, true) => caller
+    else => if rng.chance(0.5) { runner } else { caller }
+  }
 }
+
+// Whether the latest line's serial was also sent in a contact that was left out.
+fn is_resending(log: [Line]) -> Bool { log.size >= 2 and not log[log.size - 2].is_logged }
 
 // Counts the sent logs in which this contact could have a fault.
 fn logs_for_faults(stations: [Station], contact: Contact) -> Int {
@@ -124,7 +155,12 @@ fn plan(
   edit rng: random.Rng,
 ) -> List<Planned> {
   proved require is_in_time_order(contacts)
-  claim fails == (counts.total() > rules.room_for_faults(stations, contacts))
+  claim fails == is_too_many(counts, stations, contacts)
+  claim if fails TooManyFaults(excess) {
+    excess.room == rules.room_for_faults(stations, contacts)
+      and excess.room_for_not_in_log == rules.room_for_not_in_log(stations, contacts)
+  }
+
   claim if succeeds { result.size == contacts.size + counts.duplicates }
   claim if succeeds {
     every contact in contacts {
@@ -139,18 +175,20 @@ fn plan(
   claim if succeeds and has_no_repeat(contacts) { keeps_faults_apart(contacts, result) }
   claim if succeeds { is_in_order(result) }
 
-  total = counts.total()
-  suitable = List
-    .filled_by(contacts.size, at => at)
-    .filter(at => logs_for_faults(stations, contacts[at]) > 0)
-  if total > suitable.size { fail TooManyFaults { room: suitable.size } }
-
-  var planned = contacts.map(contact => Planned { contact })
-  chosen = rng.sample(suitable, total)
-  prove every i in 0..chosen.size {
-    every j in 0..i { chosen[i] != chosen[j] }
+  room = contacts.count(contact => logs_for_faults(stations, contact) >= 1)
+  room_for_not_in_log = contacts.count(contact => logs_for_faults(stations, contact) >= 2)
+  if counts.total() > room or counts.not_in_log > room_for_not_in_log {
+    fail TooManyFaults { room, room_for_not_in_log }
   }
 
+  // The kind that fewest contacts can take goes first, so that the others can't crowd it out.
+  var planned = contacts.map(contact => Planned { contact })
+  for at in draw_faultless(stations, planned, 2, counts.not_in_log, edit rng) {
+    planned[at].fault = :not_in_log
+  }
+
+  total = counts.total() - counts.not_in_log
+  chosen = draw_faultless(stations, planned, 1, total, edit rng)
   (first_repeated, end_of_repeated) = (counts.misheard_calls, total - counts.wrong_serials)
   for n, at in chosen {
     if n < first_repeated { planned[at].fault = :misheard_call }
@@ -178,6 +216,24 @@ fn plan(
   // The sort is stable, so a duplicate stays after the contact that it repeats.
   planned.sort_by_int(item => item.contact.second)
   planned
+}
+
+// Draws the positions of contacts that have no fault yet, and could have one in that many logs.
+fn draw_faultless(
+  stations: [Station],
+  planned: [Planned],
+  least_logs: Int,
+  count: Size,
+  edit rng: random.Rng,
+) -> List<Size> {
+  var suitable = List<Size>()
+  for at, item in planned {
+    if item.fault is none and logs_for_faults(stations, item.contact) >= least_logs {
+      suitable.push(at)
+    }
+  }
+
+  rng.sample(suitable, count)
 }
 
 // For each station and channel, the contacts in which it held the frequency, in order of time.

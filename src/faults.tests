@@ -99,7 +99,12 @@ test "a mistake suits its contact's mode, and may be in either log" {
 }
 
 test "a fault of any kind may fall on any contact" {
-  counts = each(Counts { duplicates: 1 }, Counts { misheard_calls: 1 }, Counts { wrong_serials: 1 })
+  counts = each(
+    Counts { duplicates: 1 },
+    Counts { misheard_calls: 1 },
+    Counts { wrong_serials: 1 },
+    Counts { not_in_log: 1 },
+  )
   contacts = List.filled_by(4, at => contact_at(at * 100, 14020, 0, at + 1))
   var callers = Set<Size>()
   for seed in 0..50 {
@@ -110,4 +115,25 @@ test "a fault of any kind may fall on any contact" {
   }
 
   expect callers.size == contacts.size
+}
+
+test "either station may leave a contact out" {
+  contacts = [contact_at(0, 14020, 0, 1)]
+  var culprits = Set<Int?>()
+  for seed in 0..20 {
+    book = log_with_faults(five_stations(), contacts, Counts { not_in_log: 1 }, u64(seed))
+    culprits.add(book.logs.find_where(log => log.any(line => not line.is_logged)))
+  }
+
+  expect culprits.size == 2 and culprits.has(0) and culprits.has(1)
+}
+
+test "a serial that's sent again is logged correctly, though its contact has a fault" (seed: u64) {
+  contacts = List.filled_by(4, at => contact_at(at * 100, 14020, 0, at + 1))
+  book =
+    log_with_faults(five_stations(), contacts, Counts { not_in_log: 2, wrong_serials: 2 }, seed)
+  for at in 1..4 {
+    (before, answer) = (book.logs[0][at - 1], book.logs[at + 1][0])
+    expect before.is_logged or (answer.is_logged and answer.received == before.sent)
+  }
 }

@@ -5,7 +5,7 @@ import ./cabrillo { serial_text }
 import ./calendar { Saturday, date_of, time_of }
 import ./faults { Fault }
 import ./logbook { Line, Logbook }
-import ./rules { is_sender }
+import ./rules { are_senders, is_sender }
 import ./stations { Station }
 
 // A fault, and the position in its log of the line that has it.
@@ -14,16 +14,19 @@ pub data Finding { at: Size, fault: Fault }
 spec fn has_fault(book: Logbook, id: Int, at: Int, fault: Fault) -> Bool {
   log = book.logs.get(id) else return false
   line = log.get(at) else return false
-  if not is_sender(book.stations, id) { return false }
+  if not is_sender(book.stations, id) or not line.is_logged { return false }
   match fault {
     :duplicate => was_worked(log, at, line.call, line.channel)
     :misheard_call => line.call != book.stations[line.partner].call
     :wrong_serial => line.received != book.logs[line.partner][line.partner_at].sent
+    :not_in_log => not book.logs[line.partner][line.partner_at].is_logged
   }
 }
 
 spec fn was_worked(log: [Line], end: Int, call: Str, channel: Channel) -> Bool {
-  any at, line in log { at < end and line.call == call and line.channel == channel }
+  any at, line in log {
+    at < end and line.is_logged and line.call == call and line.channel == channel
+  }
 }
 
 spec fn has_no_repeat(findings: [Finding]) -> Bool {
@@ -44,6 +47,20 @@ pub spec fn is_key_to(book: Logbook, findings: [List<Finding>]) -> Bool {
     and every id, in_log in findings { lists_faults_of(book, id, in_log) }
 }
 
+// When both stations send logs, their contact is in both, unless the key lists the line that
+// remains. Then it's in exactly one.
+pub spec fn explains_every_missing_line(book: Logbook, findings: [List<Finding>]) -> Bool {
+  findings.size == book.logs.size and every id, log in book.logs {
+    every at, line in log {
+      is_listed = findings[id].has(Finding { at, fault: :not_in_log })
+      is_other_listed =
+        findings[line.partner].has(Finding { at: line.partner_at, fault: :not_in_log })
+      not are_senders(book.stations, id, line.partner)
+        or (line.is_logged == not is_other_listed and not (is_listed and is_other_listed))
+    }
+  }
+}
+
 pub fn findings_in(book: Logbook, id: Size) -> List<Finding> {
   claim lists_faults_of(book, id, result)
 
@@ -61,12 +78,15 @@ pub fn findings_in(book: Logbook, id: Size) -> List<Finding> {
 
     invariant has_no_repeat(findings)
 
+    if not line.is_logged { continue }
     if worked.has((line.call, line.channel)) { findings.push(Finding { at, fault: :duplicate }) }
     worked.add((line.call, line.channel))
     if line.call != book.true_call(line) { findings.push(Finding { at, fault: :misheard_call }) }
     if line.received != book.true_serial(line) {
       findings.push(Finding { at, fault: :wrong_serial })
     }
+
+    if not book.is_in_other_log(line) { findings.push(Finding { at, fault: :not_in_log }) }
   }
 
   findings
@@ -104,7 +124,7 @@ pub fn csv_text(book: Logbook, findings: [List<Finding>], start: Saturday) -> Te
 // Whether the logs that are sent are enough to confirm the fault.
 fn is_checkable(fault: Fault, really_worked: Station) -> Bool {
   match fault {
-    :duplicate => true
+    :duplicate | :not_in_log => true
     :misheard_call | :wrong_serial => really_worked.sends_log()
   }
 }
@@ -130,5 +150,6 @@ fn details(book: Logbook, line: Line, fault: Fault, first_serials: FirstSerials)
     }
     :misheard_call => "{line.call},{book.true_call(line)},"
     :wrong_serial => "{serial_text(line.received)},{serial_text(book.true_serial(line))},"
+    :not_in_log => ",,"
   }
 }

@@ -116,6 +116,10 @@ pub fn Logbook.true_call(self, line: Line) -> Str { @stations[line.partner].call
 // Returns the serial that the other station really sent.
 pub fn Logbook.true_serial(self, line: Line) -> Size { @logs[line.partner][line.partner_at].sent }
 
+pub fn Logbook.is_in_other_log(self, line: Line) -> Bool {
+  @logs[line.partner][line.partner_at].is_logged
+}
+
 pub fn Logbook.record(edit self, contact: Contact) {
   proved require @recorded.size <= Size.largest()
 

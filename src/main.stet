@@ -25,6 +25,7 @@ data Options {
   dupes: Size = 0,  // how many duplicate contacts to add
   misheard: Size = 0,  // how many calls to log wrongly
   wrong_serials: Size = 0,  // how many received serials to log wrongly
+  not_in_log: Size = 0,  // how many contacts one of the two stations fails to log
   date: Saturday = time.Date { year: 2027, month: 1, day: 9 },  // the Saturday that it starts on
 } where no_log < stations, "--no-log has to be less than --stations, so that one sends a log"
 
@@ -35,7 +36,12 @@ fn Options.request(self) -> Request {
     seed: @seed,
     stations: @stations,
     contacts: @contacts else contest.usual_contact_count(@stations),
-    faults: Counts { duplicates: @dupes, misheard_calls: @misheard, wrong_serials: @wrong_serials },
+    faults: Counts {
+      duplicates: @dupes,
+      misheard_calls: @misheard,
+      wrong_serials: @wrong_serials,
+      not_in_log: @not_in_log,
+    },
     no_log: @no_log,
     uniques: @uniques,
   }
@@ -81,6 +87,8 @@ fn summary(request: Request) -> Text {
     request.faults.wrong_serials.with_noun("wrong serial", "wrong serials"),
   ]
 
+  not_in_log = request.faults.not_in_log
+  if not_in_log > 0 { parts.push("{not_in_log.with_commas()} not in log") }
   if request.no_log > 0 {
     parts.push(request.no_log.with_noun("station with no log", "stations with no log"))
   }
@@ -90,9 +98,16 @@ fn summary(request: Request) -> Text {
 }
 
 fn advice_on_faults(request: Request, excess: TooManyFaults) -> Text {
+  asked = request.faults
   place = if excess.room < request.contacts { " in a log that's sent" } else { "" }
-  "each fault needs a contact of its own{place}, so ask for at most {excess.room} in all, "
-    + "not {request.faults.total()}"
+  in_all = "each fault needs a contact of its own{place}, so ask for at most {excess.room} in all, "
+    + "not {asked.total()}"
+  left_over = asked.not_in_log - excess.room_for_not_in_log
+  if left_over <= 0 { return in_all }
+
+  advice = "--not-in-log needs contacts between two stations that send logs, so ask for at most "
+    + "{excess.room_for_not_in_log}, not {asked.not_in_log}"
+  if asked.total() - left_over > excess.room { "{advice}; and {in_all}" } else { advice }
 }
 
 fn report_error(exit_code: u8, message: Str) -> u8 {

@@ -132,6 +132,54 @@ test "a unique is in a log and in the chart, but not in the summary's contacts" 
   })
 }
 
+test "the key lists the line that remains of a contact that's not in log" with scenarios {
+  with_tool(() => {
+    expect run_command("out --stations 2 --not-in-log 1").stdout
+      == "2 logs, 2 contacts, 0 dupes, 0 misheard calls, 0 wrong serials, 1 not in log\n"
+    expect read_file("out/key.csv")
+      == key_header + "G4NR,001,2027-01-09,1308,40m,CW,OH2HLX,not_in_log,,,,yes\n"
+    expect not (read_file("out/logs/OH2HLX.log") else "1308").contains("1308")
+    expect (read_file("out/rates.svg") else "").contains("2 stations, 2 contacts")
+  })
+}
+
+test "the summary ends with what's incomplete, if anything is" with scenarios {
+  (options, summary_line) = each(
+    (
+      "--no-log 20 --uniques 30 --not-in-log 50 --dupes 40 --misheard 100 --wrong-serials 60",
+      "80 logs, 9,900 contacts, 40 dupes, 100 misheard calls, 60 wrong serials, 50 not in log, 20 stations with no log, 30 uniques",
+    ),
+    (
+      "--seed 3 --stations 3 --no-log 1 --not-in-log 2 --misheard 2 --wrong-serials 1 --dupes 1",
+      "2 logs, 6 contacts, 1 dupe, 2 misheard calls, 1 wrong serial, 2 not in log, 1 station with no log",
+    ),
+    (
+      "--stations 2 --no-log 0 --uniques 0 --not-in-log 0",
+      "2 logs, 2 contacts, 0 dupes, 0 misheard calls, 0 wrong serials",
+    ),
+  )
+
+  with_tool(() => {
+    expect run_command("out {options}") == CommandResult { stdout: "{summary_line}\n" }
+  })
+}
+
+test "a refusal gives the room for the kinds of fault that don't fit" with scenarios {
+  two_senders = "out --seed 3 --stations 3 --no-log 1"
+  advice = "--not-in-log needs contacts between two stations that send logs, so ask for at most 2"
+  with_tool(() => {
+    expect run_command("{two_senders} --not-in-log 3") == refusal(2, "{advice}, not 3")
+    expect run_command("{two_senders} --not-in-log 7 --dupes 4") == refusal(2, "{advice}, not 7")
+    expect run_command("{two_senders} --not-in-log 3 --dupes 5") == refusal(
+      2,
+      "{advice}, not 3; and each fault needs a contact of its own, so ask for at most 6 in all, not 8",
+    )
+    expect run_command("out --stations 2 --uniques 5 --misheard 2 --not-in-log 1")
+      == refusal(2, "each fault needs a contact of its own, so ask for at most 2 in all, not 3")
+    expect read_file("out/key.csv") is none
+  })
+}
+
 test "all 64 bits of the seed count" with scenarios {
   with_tool(() => {
     expect run_command("low --stations 2 --seed 1").exit_code == 0

@@ -4,7 +4,8 @@ import ./logbook { Line, Logbook, is_line_of }
 import ./openings { Openings }
 import ./stations { Station }
 
-// Every true contact is in both logs, with its band, mode and frequency, at each station's time.
+// Every true contact has a line in both logs, with its band, mode and frequency, at each station's
+// time. `has_one_fault_per_contact` lets one of the two go unlogged, at most.
 pub spec fn has_every_contact(book: Logbook, contacts: [Contact]) -> Bool {
   every contact in contacts { is_in_both_logs(book, contact) }
 }
@@ -75,12 +76,14 @@ pub spec fn has_one_fault_per_contact(book: Logbook) -> Bool {
 }
 
 // A mistake is in a log that's sent, and a dupe is in at least one. Neither involves a unique.
+// A contact is only left out between two stations that send logs.
 pub spec fn has_faults_only_in_sent_logs(book: Logbook) -> Bool {
   every id, log in book.logs {
     every i, line in log {
       is_suitable = can_take_a_fault(book.stations, id, line.partner)
       ((is_suitable and is_sender(book.stations, id))
           or (not is_misheard(book, line) and line.received == book.other_side(line).sent))
+        and (line.is_logged or are_senders(book.stations, id, line.partner))
         and every j in 0..i { is_suitable or not is_same_meeting(line, log[j]) }
     }
   }
@@ -109,8 +112,16 @@ pub spec fn can_take_a_fault(stations: [Station], a: Int, b: Int) -> Bool {
     and not is_unique(stations, b)
 }
 
+pub spec fn are_senders(stations: [Station], a: Int, b: Int) -> Bool {
+  is_sender(stations, a) and is_sender(stations, b)
+}
+
 pub spec fn room_for_faults(stations: [Station], contacts: [Contact]) -> Int {
   contacts.count(contact => can_take_a_fault(stations, contact.runner, contact.caller))
+}
+
+pub spec fn room_for_not_in_log(stations: [Station], contacts: [Contact]) -> Int {
+  contacts.count(contact => are_senders(stations, contact.runner, contact.caller))
 }
 
 // A log only has a call twice on a band and mode if that station was really worked twice.
@@ -128,13 +139,15 @@ pub spec fn is_same_meeting(a: Line, b: Line) -> Bool {
   a.partner == b.partner and a.channel == b.channel
 }
 
-// Counts the misheard calls and wrong serials on both sides of the line's contact.
+// Counts the misheard calls, wrong serials and unlogged lines on both sides of the line's contact.
 pub spec fn mistakes_in(book: Logbook, line: Line) -> Int {
   other = book.other_side(line)
   Int(is_misheard(book, line))
     + Int(is_misheard(book, other))
     + Int(line.received != other.sent)
     + Int(other.received != line.sent)
+    + Int(not line.is_logged)
+    + Int(not other.is_logged)
 }
 
 pub spec fn is_misheard(book: Logbook, line: Line) -> Bool {

@@ -56,6 +56,7 @@ spec fn is_as_planned(book: Logbook, schedule: [Planned], line: Line) -> Bool {
       or (planned.fault == :misheard_call and not is_misheard(book, other)))
     and (line.received == other.sent
       or (planned.fault == :wrong_serial and other.received == line.sent))
+    and (line.is_logged or (planned.fault == :not_in_log and other.is_logged))
 }
 
 spec fn Ears.knows_every_call(self, book: Logbook) -> Bool {
