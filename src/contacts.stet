@@ -47,6 +47,7 @@ pub fn arrange(stations: [Station], openings: Openings, slots: [Slot], seed: u64
   }
 
   claim every contact in result { contact.channel.band.has(contact.kilohertz) }
+  claim every contact in result { max(contact.runner, contact.caller) < stations.size }
 
   var contacts = List<Contact>(), met = Set<Meeting>(), used = Map<Channel, Int>()
   var rng = random.new(seed), operators = Operators.new(stations.size), next_look = 0

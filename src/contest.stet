@@ -79,6 +79,10 @@ pub fn generate(request: Request) -> Contest {
 
   claim if wanted > request.contacts { fails }
   claim if succeeds {
+    not faults.is_too_many(request.faults, result.book.stations, result.true_contacts)
+  }
+
+  claim if succeeds {
     result.book.stations.count(station => station.role is :no_log) == request.no_log
   }
 
@@ -122,6 +126,13 @@ pub fn generate(request: Request) -> Contest {
   // A unique can't make a dupe, so any band has room for them all.
   unique_slots = traffic.draw(openings, request.uniques, request.uniques, seeds.next())
   true_contacts = uniques.add_contacts(everyone, arranged, unique_slots, seeds.next())
+  prove if request.no_log == 0 {
+    every contact in between_entrants {
+      rules.are_senders(everyone, contact.runner, contact.caller)
+    }
+  }
+
+  proof all_have_room(everyone, between_entrants)
   book = faults.log_with_faults(everyone, true_contacts, request.faults, fault_seed)
 
   findings = List.filled_by(book.logs.size, id => key.findings_in(book, id))
@@ -131,6 +142,8 @@ pub fn generate(request: Request) -> Contest {
 
   proof dupes_use_open_bands(book, true_contacts, openings)
   proof dupes_stay_in_band(book, true_contacts)
+  proof uniques_are_logged_once(book, true_contacts)
+  proof key.missing_lines_are_listed(book, findings)
   Contest {
     openings,
     book,
@@ -166,6 +179,25 @@ pub proof fn incomplete_logs_change_nothing_else(request: Request, changed: Requ
   }
 }
 
+// Faults are refused only if the contest without them has too few contacts that could take them,
+// and then the refusal says how many it has.
+pub proof fn faults_fit_whenever_they_can(request: Request) {
+  claim if generate(Request { ..request, faults: Counts {} }) returns clean
+      and generate(request) fails faults.TooManyFaults(excess) {
+    faults.is_too_many(request.faults, clean.book.stations, clean.true_contacts)
+      and excess.room == rules.room_for_faults(clean.book.stations, clean.true_contacts)
+      and excess.room_for_not_in_log
+        == rules.room_for_not_in_log(clean.book.stations, clean.true_contacts)
+  }
+}
+
+proof fn all_have_room(everyone: [Station], made: [Contact]) {
+  claim if every contact in made { rules.are_senders(everyone, contact.runner, contact.caller) } {
+    rules.room_for_faults(everyone, made) == made.size
+      and rules.room_for_not_in_log(everyone, made) == made.size
+  }
+}
+
 proof fn dupes_use_open_bands(book: Logbook, true_contacts: [Contact], openings: Openings) {
   require rules.has_no_other_line(book, true_contacts)
   require every contact in true_contacts {
@@ -179,6 +211,13 @@ proof fn dupes_stay_in_band(book: Logbook, true_contacts: [Contact]) {
   require rules.has_no_other_line(book, true_contacts)
   require every contact in true_contacts { contact.channel.band.has(contact.kilohertz) }
   claim rules.has_frequencies_in_band(book)
+}
+
+proof fn uniques_are_logged_once(book: Logbook, true_contacts: [Contact]) {
+  require rules.has_every_contact(book, true_contacts), rules.has_no_other_line(book, true_contacts)
+  require rules.has_faults_only_in_sent_logs(book)
+  require uniques.gives_each_one_contact(book.stations, true_contacts)
+  claim rules.has_one_contact_per_unique(book)
 }
 
 fn is_as_requested(book: Logbook, findings: [List<Finding>], counts: Counts) -> Bool {

@@ -6,7 +6,9 @@ import ./bands { Channel }
 import ./contacts { Contact, has_no_repeat, is_in_time_order, is_repeat }
 import ./logbook { Line, Logbook }
 import ./miscopy
-import ./rules { is_dupe_of, is_later_run, is_misheard, is_true_or_dupe }
+import ./rules {
+  are_senders, can_take_a_fault, is_dupe_of, is_later_run, is_misheard, is_sender, is_true_or_dupe,
+}
 import ./stations { Station, have_different_calls }
 
 pub table Fault | label: Str {
@@ -35,7 +37,7 @@ pub fn Counts.total(self) -> Int { @duplicates + @misheard_calls + @wrong_serial
 
 // A contact that could be left out could take any other fault, so these two limits are all there
 // are.
-spec fn is_too_many(counts: Counts, stations: [Station], contacts: [Contact]) -> Bool {
+pub spec fn is_too_many(counts: Counts, stations: [Station], contacts: [Contact]) -> Bool {
   counts.not_in_log > rules.room_for_not_in_log(stations, contacts)
     or counts.duplicates + counts.misheard_calls + counts.wrong_serials + counts.not_in_log
       > rules.room_for_faults(stations, contacts)
@@ -78,10 +80,12 @@ pub fn log_with_faults(
   proof contacts_reach_the_logs(book, schedule, contacts)
   proof faults_stay_apart(book, schedule, contacts)
   proof dupes_are_on_time(book, schedule, contacts)
+  proof faults_are_in_sent_logs(book, schedule, contacts)
   book
 }
 
 fn write_logs(stations: [Station], schedule: [Planned], edit rng: random.Rng) -> Logbook {
+  proved require is_well_placed(stations, schedule)
   claim result.stations == stations and has_recorded(result, schedule)
   claim has_only_planned_mistakes(result, schedule)
   claim rules.has_no_borrowed_call(result)
@@ -123,6 +127,11 @@ fn write_logs(stations: [Station], schedule: [Planned], edit rng: random.Rng) ->
 
 // Picks the station that makes the mistake, which has to be one that sends its log.
 fn who_errs(book: Logbook, contact: Contact, edit rng: random.Rng) -> Size {
+  claim result == contact.runner or result == contact.caller
+  claim if can_take_a_fault(book.stations, contact.runner, contact.caller) {
+    is_sender(book.stations, result)
+  }
+
   (runner, caller) = (contact.runner, contact.caller)
   if not book.stations[runner].sends_log() { return caller }
   if not book.stations[caller].sends_log() { return runner }
@@ -140,6 +149,9 @@ fn is_resending(log: [Line]) -> Bool { log.size >= 2 and not log[log.size - 2].i
 
 // Counts the sent logs in which this contact could have a fault.
 fn logs_for_faults(stations: [Station], contact: Contact) -> Int {
+  claim (result >= 1) == can_take_a_fault(stations, contact.runner, contact.caller)
+  claim (result >= 2) == are_senders(stations, contact.runner, contact.caller)
+
   match (stations[contact.runner].role, stations[contact.caller].role) {
     (:unique, _) | (_, :unique) | (:no_log, :no_log) => 0
     (:sends_log, :no_log) | (:no_log, :sends_log) => 1
@@ -173,7 +185,7 @@ fn plan(
   }
 
   claim if succeeds and has_no_repeat(contacts) { keeps_faults_apart(contacts, result) }
-  claim if succeeds { is_in_order(result) }
+  claim if succeeds { is_in_order(result) and is_well_placed(stations, result) }
 
   room = contacts.count(contact => logs_for_faults(stations, contact) >= 1)
   room_for_not_in_log = contacts.count(contact => logs_for_faults(stations, contact) >= 2)
@@ -206,6 +218,7 @@ fn plan(
         and is_repeat(planned[contacts.size + i].contact, contacts[repeated[i]])
     }
 
+    invariant is_well_placed(stations, planned)
     invariant every item in planned { is_true_or_dupe(contacts, item.contact) }
     invariant if has_no_repeat(contacts) { keeps_faults_apart(contacts, planned) }
 
@@ -226,8 +239,25 @@ fn draw_faultless(
   count: Size,
   edit rng: random.Rng,
 ) -> List<Size> {
+  require 1 <= least_logs <= 2
+  claim result.size == min(count, planned.count(item => is_free(stations, item, least_logs)))
+  claim every at in result {
+    at < planned.size and is_free(stations, planned[at], least_logs)
+  }
+
+  claim every i in 0..result.size {
+    every j in 0..i { result[i] != result[j] }
+  }
+
   var suitable = List<Size>()
   for at, item in planned {
+    invariant suitable.size == planned[..at].count(done => is_free(stations, done, least_logs))
+    invariant every i, found in suitable {
+      found < at
+        and is_free(stations, planned[found], least_logs)
+        and every j in 0..i { suitable[j] < found }
+    }
+
     if item.fault is none and logs_for_faults(stations, item.contact) >= least_logs {
       suitable.push(at)
     }
@@ -278,7 +308,7 @@ fn Ears.mishear(edit self, edit book: Logbook, id: Size, at: Size, edit rng: ran
   proved require @knows_every_call(book), @remembers(book)
   claim @knows_every_call(book) and @remembers(book)
   claim book.differs_only_at(old book, id, at)
-  claim book.logs[id][at].received == (old book).logs[id][at].received
+  claim book.logs[id][at] == Line { ..(old book).logs[id][at], call: book.logs[id][at].call }
 
   line = book.logs[id][at]
   channel = line.channel

@@ -61,6 +61,11 @@ pub spec fn explains_every_missing_line(book: Logbook, findings: [List<Finding>]
   }
 }
 
+pub proof fn missing_lines_are_listed(book: Logbook, findings: [List<Finding>]) {
+  require is_key_to(book, findings), rules.has_one_fault_per_contact(book)
+  claim explains_every_missing_line(book, findings)
+}
+
 pub fn findings_in(book: Logbook, id: Size) -> List<Finding> {
   claim lists_faults_of(book, id, result)
 

@@ -71,6 +71,22 @@ spec fn has_rising_serials(log: [Line]) -> Bool {
 pub proof fn logged_serials_have_no_gap(book: Logbook, id: Size) {
   require id < book.logs.size
   claim every at, line in book.logs[id].filter(line => line.is_logged) { line.sent == at + 1 }
+
+  serials_count_logged_lines(book.logs[id], book.logs[id].size)
+}
+
+proof fn serials_count_logged_lines(log: [Line], end: Int) {
+  require has_rising_serials(log), 0 <= end <= log.size
+
+  spec logged = log[..end].filter(line => line.is_logged)
+  claim every at, line in logged { line.sent == at + 1 }
+  claim end == log.size or log[end].sent == logged.size + 1
+
+  if end > 0 {
+    serials_count_logged_lines(log, end - 1)
+    filter_join(log[..end - 1], [log[end - 1]], line => line.is_logged)
+    prove log[..end] == log[..end - 1] + [log[end - 1]]
+  }
 }
 
 // The line is one station's side of the contact, at the time on that station's clock.

@@ -92,6 +92,7 @@ pub fn withhold_logs(take stations: List<Station>, count: Size, seed: u64) -> Li
   proved require every station in stations { station.role is :sends_log }
   claim result.size == stations.size
   claim every id, station in result { Station { ..station, role: :sends_log } == stations[id] }
+  claim every station in result { station.role is not :unique }
   claim result.count(station => station.role is :no_log) == count
 
   var rng = random.new(seed), keenness = List<F64>()
@@ -99,7 +100,17 @@ pub fn withhold_logs(take stations: List<Station>, count: Size, seed: u64) -> Li
   least_keen_first = List.filled_by(stations.size, id => id).sorted_by(id => keenness[id])
 
   var drawn = stations
-  for id in least_keen_first[..count] { drawn[id].role = :no_log }
+  prove every i in 0..least_keen_first.size {
+    every j in 0..i { least_keen_first[i] != least_keen_first[j] }
+  }
+
+  for done, id in least_keen_first[..count] {
+    invariant drawn.count(station => station.role is :no_log) == done
+    invariant every i in done..count { drawn[least_keen_first[i]].role is :sends_log }
+
+    drawn[id].role = :no_log
+  }
+
   drawn
 }
 
@@ -110,6 +121,8 @@ pub fn add_uniques(entrants: [Station], count: Size, seed: u64) -> List<Station>
     if id < entrants.size { station == entrants[id] } else { station.role is :unique }
   }
 
+  claim result.count(station => station.role is :no_log)
+    == entrants.count(station => station.role is :no_log)
   claim if have_different_calls(entrants) { have_different_calls(result) }
 
   var rng = random.new(seed), stations = copy entrants

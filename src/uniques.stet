@@ -3,9 +3,27 @@ import random
 import ./bands { Band, Channel }
 import ./contacts { Contact, has_no_repeat, is_in_time_order }
 import ./operators { draw_mode }
-import ./rules { is_sender }
+import ./rules { is_sender, is_unique }
 import ./stations { Station }
 import ./traffic { Slot }
+
+spec fn ends_with_uniques(stations: [Station], count: Int) -> Bool {
+  count <= stations.size
+    and every id, station in stations { (station.role is :unique) == (id >= stations.size - count) }
+}
+
+// Each unique answers a station that sends a log, and is in no other contact.
+pub spec fn gives_each_one_contact(stations: [Station], contacts: [Contact]) -> Bool {
+  (every id in 0..stations.size {
+    not is_unique(stations, id) or any contact in contacts { contact.caller == id }
+  })
+    and every contact in contacts {
+      not is_unique(stations, contact.runner)
+        and (not is_unique(stations, contact.caller)
+          or (is_sender(stations, contact.runner)
+            and every other in contacts { other.caller != contact.caller or other == contact }))
+    }
+}
 
 // The stations end with a unique for each slot. Returns all of the contacts, in order of time.
 pub fn add_contacts(
@@ -15,23 +33,56 @@ pub fn add_contacts(
   seed: u64,
 ) -> List<Contact> {
   proved require is_in_time_order(contacts)
+  proved require ends_with_uniques(stations, slots.size)
+  proved require every contact in contacts {
+    max(contact.runner, contact.caller) < stations.size - slots.size
+      and contact.channel.band.has(contact.kilohertz)
+  }
+
   claim result.size == contacts.size + slots.size and is_in_time_order(result)
+  claim every contact in contacts { result.has(contact) }
+  claim if has_no_repeat(contacts) { has_no_repeat(result) }
+  claim gives_each_one_contact(stations, result)
+  claim every contact in result { contact.channel.band.has(contact.kilohertz) }
+
+  // Uniques make no room for faults.
+  claim rules.room_for_faults(stations, result) == rules.room_for_faults(stations, contacts)
+  claim rules.room_for_not_in_log(stations, result) == rules.room_for_not_in_log(stations, contacts)
+
+  // What's added keeps the time and band that were drawn for it.
+  claim every contact in result {
+    contacts.has(contact) or any slot in slots {
+      contact.second == slot.second and contact.channel.band == slot.band
+    }
+  }
 
   if slots.is_empty() { return contacts }
   added = arrange(stations, contacts, slots, seed)
+  prove every id in stations.size - slots.size..stations.size {
+    added[id - (stations.size - slots.size)].caller == id
+  }
+
+  spec theirs = added
   var all = contacts + added
 
   // The sort is stable, so a unique stays after the contact whose frequency it takes.
   all.sort_by_int(contact => contact.second)
+  prove every contact in theirs { all.has(contact) }
+  prove every id in stations.size - slots.size..stations.size {
+    all.has(theirs[id - (stations.size - slots.size)])
+  }
+
   all
 }
 
 // Makes a contact for each slot. Both lists have to be in order of time.
 fn arrange(stations: [Station], contacts: [Contact], slots: [Slot], seed: u64) -> List<Contact> {
+  proved require every contact in contacts { contact.channel.band.has(contact.kilohertz) }
   claim result.size == slots.size
   claim every i, slot in slots {
     result[i].second == slot.second
       and result[i].channel.band == slot.band
+      and slot.band.has(result[i].kilohertz)
       and result[i].caller == stations.size - slots.size + i
       and is_sender(stations, result[i].runner)
   }
@@ -39,7 +90,11 @@ fn arrange(stations: [Station], contacts: [Contact], slots: [Slot], seed: u64) -
   senders = List.filled_by(stations.size, id => id).filter(id => stations[id].sends_log())
   var rng = random.new(seed), seen = Sightings {}, next = 0, added = List<Contact>()
   for i, slot in slots {
+    invariant seen.has_only_senders(stations)
+
     while contacts.get(next) is some(contact) and contact.second <= slot.second {
+      invariant seen.has_only_senders(stations)
+
       for id in [contact.runner, contact.caller] {
         if stations[id].sends_log() { seen.note(id, contact) }
       }
@@ -71,8 +126,15 @@ type Sightings {
   arrivals: Map<Place, List<Size>> = Map(),  // In order of time. Some may have left since.
   spots: Map<(Size, Band), Spot> = Map(),    // Each station's latest frequency on each band.
 }
+  claim every key, spot in @spots { spot.channel.band == key.1 and key.1.has(spot.kilohertz) }
+
+spec fn Sightings.has_only_senders(self, stations: [Station]) -> Bool {
+  every id, _ in @places { is_sender(stations, id) }
+}
 
 fn Sightings.note(edit self, id: Size, contact: Contact) {
+  proved require contact.channel.band.has(contact.kilohertz)
+
   place = Place { band: contact.channel.band, is_runner: id == contact.runner }
   @places[id] = place
   @arrivals.get_or_insert(place, []).push(id)
@@ -81,6 +143,8 @@ fn Sightings.note(edit self, id: Size, contact: Contact) {
 
 // Returns a station that's still on the band, and if possible one that holds its own frequency.
 fn Sightings.last_to_arrive(edit self, band: Band) -> Size? {
+  claim if result is some(id) { @places.has(id) }
+
   for is_runner in [true, false] {
     place = Place { band, is_runner }
     edit arrivals = @arrivals.get(place) else continue

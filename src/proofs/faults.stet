@@ -19,6 +19,25 @@ spec fn is_planned_dupe(contacts: [Contact], first: Planned, again: Planned) -> 
     and is_dupe_of(contacts, first.contact, again.contact)
 }
 
+// Each fault is on a contact that can take one of its kind.
+spec fn is_well_placed(stations: [Station], schedule: [Planned]) -> Bool {
+  every item in schedule {
+    (runner, caller) = (item.contact.runner, item.contact.caller)
+    (item.fault is none or can_take_a_fault(stations, runner, caller))
+      and (item.fault != :not_in_log or are_senders(stations, runner, caller))
+  }
+}
+
+spec fn is_free(stations: [Station], item: Planned, least_logs: Int) -> Bool {
+  (runner, caller) = (item.contact.runner, item.contact.caller)
+  item.fault is none
+    and if least_logs == 2 {
+      are_senders(stations, runner, caller)
+    } else {
+      can_take_a_fault(stations, runner, caller)
+    }
+}
+
 spec fn is_in_order(schedule: [Planned]) -> Bool {
   every i in 0..schedule.size {
     every j in 0..i { schedule[j].contact.second <= schedule[i].contact.second }
@@ -42,20 +61,25 @@ spec fn has_recorded(book: Logbook, schedule: [Planned]) -> Bool {
     and every number, planned in schedule { book.recorded[number] == planned.contact }
 }
 
-// A mistake is on a contact that was planned to have one of that kind, and on one side of it.
+// A mistake is on a contact that was planned to have one of that kind, and on one side of it,
+// which sends its log.
 spec fn has_only_planned_mistakes(book: Logbook, schedule: [Planned]) -> Bool {
-  every log in book.logs {
-    every line in log { is_as_planned(book, schedule, line) }
+  every id, log in book.logs {
+    every line in log { is_as_planned(book, schedule, id, line) }
   }
 }
 
-spec fn is_as_planned(book: Logbook, schedule: [Planned], line: Line) -> Bool {
+spec fn is_as_planned(book: Logbook, schedule: [Planned], id: Int, line: Line) -> Bool {
   planned = schedule.get(line.number) else return false
   other = book.other_side(line)
   (not is_misheard(book, line)
-      or (planned.fault == :misheard_call and not is_misheard(book, other)))
+      or (planned.fault == :misheard_call
+        and not is_misheard(book, other)
+        and is_sender(book.stations, id)))
     and (line.received == other.sent
-      or (planned.fault == :wrong_serial and other.received == line.sent))
+      or (planned.fault == :wrong_serial
+        and other.received == line.sent
+        and is_sender(book.stations, id)))
     and (line.is_logged or (planned.fault == :not_in_log and other.is_logged))
 }
 
@@ -100,10 +124,16 @@ proof fn one_mistake_is_planned(
   require after.differs_only_at(before, id, at)
   require has_only_planned_mistakes(before, schedule)
   require rules.mistakes_in(before, before.logs[id][at]) == 0
-  require schedule.get(before.logs[id][at].number) is some(planned)
-    and ((planned.fault == :misheard_call
-        and after.logs[id][at].received == before.logs[id][at].received)
-      or (planned.fault == :wrong_serial and after.logs[id][at].call == before.logs[id][at].call))
+  require is_sender(before.stations, id)
+
+  spec was = before.logs[id][at]
+  spec now = after.logs[id][at]
+
+  require schedule.get(was.number) is some(planned)
+    and (now.call == was.call or planned.fault == :misheard_call)
+    and (now.received == was.received or planned.fault == :wrong_serial)
+    and (now.is_logged or planned.fault == :not_in_log)
+
   claim has_only_planned_mistakes(after, schedule)
 }
 
@@ -126,12 +156,45 @@ proof fn contacts_reach_the_logs(book: Logbook, schedule: [Planned], contacts: [
   claim rules.is_in_order_of_time(book)
 }
 
+proof fn mistakes_follow_the_plan(book: Logbook, schedule: [Planned]) {
+  require has_recorded(book, schedule), has_only_planned_mistakes(book, schedule)
+  claim every log in book.logs {
+    every line in log {
+      rules.mistakes_in(book, line)
+        <= Int(schedule[line.number].fault is not (none | some(:duplicate)))
+    }
+  }
+}
+
+proof fn meetings_follow_the_plan(book: Logbook, schedule: [Planned]) {
+  require has_recorded(book, schedule)
+  claim every log in book.logs {
+    every i, line in log {
+      every j in 0..i {
+        not rules.is_same_meeting(line, log[j])
+          or is_repeat(schedule[line.number].contact, schedule[log[j].number].contact)
+      }
+    }
+  }
+}
+
 proof fn faults_stay_apart(book: Logbook, schedule: [Planned], contacts: [Contact]) {
   require has_recorded(book, schedule), has_only_planned_mistakes(book, schedule)
   claim if keeps_faults_apart(contacts, schedule) { rules.has_one_fault_per_contact(book) }
+
+  mistakes_follow_the_plan(book, schedule)
+  meetings_follow_the_plan(book, schedule)
 }
 
 proof fn dupes_are_on_time(book: Logbook, schedule: [Planned], contacts: [Contact]) {
   require has_recorded(book, schedule), is_in_order(schedule)
   claim if keeps_faults_apart(contacts, schedule) { rules.has_dupes_on_time(book, contacts) }
+}
+
+proof fn faults_are_in_sent_logs(book: Logbook, schedule: [Planned], contacts: [Contact]) {
+  require has_recorded(book, schedule), has_only_planned_mistakes(book, schedule)
+  require is_well_placed(book.stations, schedule)
+  claim if keeps_faults_apart(contacts, schedule) { rules.has_faults_only_in_sent_logs(book) }
+
+  meetings_follow_the_plan(book, schedule)
 }
