@@ -25,4 +25,4 @@ check() {
 }
 
 # Every contact has a fault, so these runs do all that's done for a line or for a row of the key.
-for fault in --dupes --misheard --wrong-serials; do check $fault $contacts; done
+for fault in --dupes --misheard --wrong-serials --not-in-log; do check $fault $contacts; done
