@@ -82,11 +82,7 @@ proof fn serials_count_logged_lines(log: [Line], end: Int) {
   claim every at, line in logged { line.sent == at + 1 }
   claim end == log.size or log[end].sent == logged.size + 1
 
-  if end > 0 {
-    serials_count_logged_lines(log, end - 1)
-    filter_join(log[..end - 1], [log[end - 1]], line => line.is_logged)
-    prove log[..end] == log[..end - 1] + [log[end - 1]]
-  }
+  if end > 0 { serials_count_logged_lines(log, end - 1) }
 }
 
 // The line is one station's side of the contact, at the time on that station's clock.

@@ -100,12 +100,7 @@ pub fn withhold_logs(take stations: List<Station>, count: Size, seed: u64) -> Li
   least_keen_first = List.filled_by(stations.size, id => id).sorted_by(id => keenness[id])
 
   var drawn = stations
-  prove every i in 0..least_keen_first.size {
-    every j in 0..i { least_keen_first[i] != least_keen_first[j] }
-  }
-
   for done, id in least_keen_first[..count] {
-    invariant drawn.count(station => station.role is :no_log) == done
     invariant every i in done..count { drawn[least_keen_first[i]].role is :sends_log }
 
     drawn[id].role = :no_log

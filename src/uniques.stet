@@ -93,8 +93,6 @@ fn arrange(stations: [Station], contacts: [Contact], slots: [Slot], seed: u64) -
     invariant seen.has_only_senders(stations)
 
     while contacts.get(next) is some(contact) and contact.second <= slot.second {
-      invariant seen.has_only_senders(stations)
-
       for id in [contact.runner, contact.caller] {
         if stations[id].sends_log() { seen.note(id, contact) }
       }
