@@ -23,13 +23,13 @@
 - A letter is misheard as a letter and a digit as a digit: on CW one that's close in Morse code, and on phone one that sounds alike, unless all of those are taken.
 - A wrong serial has one wrong digit, and is never 0.
 - A dupe comes at a later time when the station that held the frequency holds one on that band and mode again, or else in the same minute as the first contact. Later is by the second, so logs can show the same minute then too.
-- Asking for faults leaves the seed's stations and true contacts as they were, though dupes shift the later serials.
+- Asking for faults leaves the seed's stations and true contacts as they were, though dupes and contacts that are left out shift the later serials.
 - If a band draws more contacts than its stations can make without a dupe, the run is refused. The default number always fits.
 - Each station's clock is fast by a fixed amount under a minute. Logs are in order of time, and inside the contest.
 - A station with no contacts still sends a log, unless `--no-log` draws it.
 - `--no-log` goes by how active a station tends to be, which also sets its power category, and not by its number of contacts. A higher `--no-log` keeps the stations that a lower one drew.
 - A unique's time and band come from the openings. It works the station that last held a frequency on that band, on that frequency and mode, among those that send a log and have made no true contact elsewhere since. Failing that, it works one that answered a call there. Failing that too, it works any station that sends a log, on that station's last frequency on the band, or else a new one.
-- Uniques never crowd a band. Faults don't move them, but `--no-log` may change whom they work.
+- Uniques never crowd a band. Faults don't move them, but `--no-log` may change whom they work. A station that works a unique holds a frequency, so a dupe may come then.
 - The chart counts each contact once, logged or not, including dupes and uniques. It goes by the clock of the station whose call sorts first, but never by a unique's. Its number of stations includes the uniques and those with no log.
 - The folder can't be the current one, by any name, since it's replaced as a whole. Nor can it be a link, and its parent has to exist.
 - An empty folder that's replaced doesn't keep its group.

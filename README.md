@@ -8,6 +8,7 @@ Build it with `stet build`, which writes tmp/main. Then:
 
     tmp/main clean
     tmp/main faulty --seed 7 --stations 200 --dupes 40 --misheard 100 --wrong-serials 60
+    tmp/main incomplete --no-log 20 --uniques 30 --not-in-log 50 --misheard 100
 
 | Option | What it sets | Default |
 |-|-|-|
@@ -29,7 +30,7 @@ of 10,000 stations and 1.5 million contacts takes about 4 seconds and 530 MB of 
 The folder has to be new or empty, and appears whole or not at all.
 
 - **logs/CALL.log** is each log that's sent, in Cabrillo 3.0.
-- **rates.svg** shows the contacts in each hour on each band, beside the band's opening.
+- **rates.svg** shows the contacts in each hour on each band, logged or not, beside its opening.
 - **key.csv** has a row for each faulty line, in order of log and serial. In `faulty`, it begins:
 
       log,serial,date,time,band,mode,call,fault,logged,correct,repeats,checkable
@@ -46,37 +47,49 @@ The folder has to be new or empty, and appears whole or not at all.
 
 ## How far to trust it
 **Proved,** of every contest that the command goes on to save, before it's turned into text:
-- It has as many stations, true contacts and dupes as were asked for, and no two stations share a
-  call. Apart from dupes, no two stations work each other twice on one band and mode.
-- Each true contact is in both logs, and the logs have nothing else but dupes of those contacts.
-- Each line has its own matching line in another station's log, with the same band, mode and
-  frequency, and a time within one minute.
+- It has as many stations, stations with no log, uniques, true contacts and dupes as were asked for,
+  and no two stations share a call. Apart from dupes, no two stations work each other twice on one
+  band and mode.
+- When both stations send logs, their contact is in both, unless the key lists it as `not_in_log`,
+  and then it's in exactly one. When one sends a log, the contact is in that one. The logs have
+  nothing else but dupes of the true contacts.
+- The two lines of a contact have the same band, mode and frequency, and times within one minute.
+- A unique makes one contact, with a station that sends a log. It sends serial 1, and the contact
+  has no fault.
 - Each line's frequency is inside its band, so a checker gets the same band from it.
 - Each log is in order of time, and its serials start at 1 and rise by one.
 - A logged call is either the true one, or differs from it by exactly one character and is no
   station's call. It never makes a line look like a dupe.
 - A contact has one fault at most. One that's repeated is repeated once, with no mistake either time.
+- A misheard call or a wrong serial is in a log that's sent, and a dupe is in at least one.
 - A dupe comes at a later second if the station that held the frequency holds one on that band and
   mode again.
-- The key lists every dupe, misheard call and wrong serial in these logs once, and nothing else.
+- The key lists every fault in the logs that are sent once, and nothing else.
 - Each line is on a band that the contest's openings have open in that minute or the one before.
-- Asking for other faults leaves a seed's stations, openings and true contacts as they were.
+- Asking for other faults leaves a seed's stations, openings and true contacts as they were. So does
+  changing `--no-log` or `--uniques`, apart from the uniques and their contacts. Neither faults nor
+  uniques change who sends no log.
 
 It's also proved that the default number of contacts is never refused for want of room, and that
-faults are refused only if there are more of them than contacts. The claims are on `Contest` and
+faults are refused only if too few contacts could take them. The claims are on `Contest` and
 `generate` in src/contest.stet, and on `Logbook`, and their terms are in src/rules.stet.
 
 **Where the proofs stop:** at the data. They don't cover reading the options, or writing the files'
-text. Nor do they show that a run ends, or that it can't panic or run out of memory.
+text, which is where the logs that aren't sent and the lines that aren't logged are dropped. Nor do
+they show that a run ends, or that it can't panic or run out of memory.
 
 **Checked on every run:** the key has exactly as many faults of each kind as were asked for. If it
 hadn't, the run would stop with a panic and save nothing.
 
 **Only tested:**
-- The text of the logs and the key, which two separate checkers read back and cross-check.
+- The text of the logs and the key, including `checkable`, which separate checkers read back and
+  cross-check.
 - That openings are smooth, and that rates are in proportion to them, in contests without dupes.
+- That the less active are likelier to send no log, and that a unique takes its station's frequency.
+- That `--no-log` alone leaves the sent logs byte for byte as they were.
+- That a serial that's sent again is logged correctly, with the one exception in NOTES.md.
 - The chart, whose bars and lines are read back and compared with the logs and the openings.
 - That a wrong serial has one wrong digit, and that a mistake suits its mode.
-- The options, the example above, and that a seed gives the same files.
+- The options, the summary, the refusals' words, the key rows above, and that a seed gives the same files.
 - Saving through crashes, disk faults and two runs at once, and refusing the current folder.
 - That a fault takes no more time in a long log than in a short one.
