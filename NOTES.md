@@ -1,7 +1,7 @@
 # Notes
 
 ## Open questions about the spec
-- **May the contact after a not-in-log have a fault of its own?** The ticket says that both stations that received the repeated serial log it, with no wrong serial, but also that faults fit whenever each has a contact. Here the next contact may have a fault, and it's put on the side that leaves the repeated serial logged correctly. That can't be done when both stations are repeating a serial, which is rare unless faults are dense. The key then lists the second fault as usual. Ruling that out would refuse some counts that are accepted now.
+- **How many contacts should a small CW or phone contest have by default?** The ticket doesn't say. With one mode, two stations can only work each other once on a band, so a band holds half as many, and the mixed contest's default would be refused for some seeds. Here the default still always fits: it's 150 × stations, or stations × (stations − 1) / 2 if that's fewer. So up to 300 stations it's lower than in a mixed contest, and 100 stations get 4,950 contacts and not 9,900. `--contacts 9900` asks for more.
 
 ## Rules that must always hold
 1. When both stations send logs, their contact is in both, with the same band and mode, at times within one minute of each other, unless the key lists it as `not_in_log`, and then it's in exactly one.
@@ -14,6 +14,9 @@
 8. No two stations share a call, and at least one sends a log.
 9. A unique makes exactly one contact, which is with a station that sends a log and has no fault.
 10. Apart from adding uniques, `--no-log`, `--uniques` and `--not-in-log` leave a seed's stations, openings and true contacts as they were. Only the seed, `--stations` and `--no-log` decide who sends no log.
+11. In a CW or a phone contest, every line of every log and every row of the key is on that mode.
+12. Changing only `--mode` leaves a seed's stations and openings as they were, and the same stations send no log.
+13. Without `--mode`, or with `--mode mixed`, the files and the summary are byte for byte as they were before there was a `--mode`.
 
 ## Other rules that a user would notice
 - Each fault is on a different contact, and a contact that's repeated has no other fault. So faults are refused if there are more `--not-in-log` than contacts between two stations that send logs, or more in all than contacts that are in a sent log and aren't with a unique. The message gives the first limit if that's passed, and the second if meeting the first wouldn't be enough.
@@ -24,7 +27,8 @@
 - A wrong serial has one wrong digit, and is never 0.
 - A dupe comes at a later time when the station that held the frequency holds one on that band and mode again, or else in the same minute as the first contact. Later is by the second, so logs can show the same minute then too.
 - Asking for faults leaves the seed's stations and true contacts as they were, though dupes and contacts that are left out shift the later serials.
-- If a band draws more contacts than its stations can make without a dupe, the run is refused. The default number always fits.
+- If a band draws more contacts than its stations can make without a dupe, the run is refused. With one mode, a band holds half as many as with two. The default number always fits.
+- `--mode` takes any mix of upper and lower case. A log's `CATEGORY-MODE` is the contest's, even if it has no contacts, or only has them on one mode.
 - Each station's clock is fast by a fixed amount under a minute. Logs are in order of time, and inside the contest.
 - A station with no contacts still sends a log, unless `--no-log` draws it.
 - `--no-log` goes by how active a station tends to be, which also sets its power category, and not by its number of contacts. A higher `--no-log` keeps the stations that a lower one drew.
@@ -36,7 +40,7 @@
 - A run that's killed as it saves leaves `.partial-tree-of-FOLDER` beside the folder, until the next run to that folder removes it.
 - If the summary can't be printed, the exit code isn't 0, though the folder has been saved.
 
-The owner has settled these nine, which were open questions:
+The owner has settled these ten, which were open questions:
 - Dupes needn't follow the openings. One comes at any later run, so they lean toward the end.
 - A dupe may be in the same minute as its first contact.
 - A crowded band refuses the run, so near the limit that depends on the seed.
@@ -46,3 +50,4 @@ The owner has settled these nine, which were open questions:
 - A wrong serial is a received one.
 - A misheard call has one character replaced, and never one dropped or added.
 - A dupe is the same call on the same band and mode as an earlier line of the log.
+- The contact after a not-in-log may have a fault of its own. If both of its stations are repeating a serial, one of those may be logged wrongly or not at all, and the key lists that as usual.
