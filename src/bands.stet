@@ -20,6 +20,21 @@ pub table Mode | code: Str | signal_report: Str {
   phone        | "PH"      | "59"
 }
 
+// The modes that a contest is held on, by Cabrillo's names for them.
+pub table ModeCategory | label: Str {
+  cw                   | "CW"
+  ssb                  | "SSB"
+  mixed                | "MIXED"
+}
+
+pub fn ModeCategory.allows(self, mode: Mode) -> Bool {
+  match self {
+    :cw => mode is :cw
+    :ssb => mode is :phone
+    :mixed => true
+  }
+}
+
 pub data Channel { band: Band, mode: Mode }
 
 // The edges of the amateur bands in Europe. A Cabrillo log gives its band by the frequency alone.

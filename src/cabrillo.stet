@@ -1,4 +1,5 @@
 // Writes a log as Cabrillo 3.0, the format that contest sponsors accept.
+import ./bands { ModeCategory }
 import ./calendar { Saturday, date_of, time_of }
 import ./logbook { Line }
 import ./stations { Activity, Station }
@@ -9,14 +10,14 @@ table power_category(activity: Activity) -> Str {
   else  => "HIGH"
 }
 
-pub fn log_text(station: Station, log: [Line], start: Saturday) -> Text {
+pub fn log_text(station: Station, log: [Line], category: ModeCategory, start: Saturday) -> Text {
   var text = """
     START-OF-LOG: 3.0
     CONTEST: SYNTHETIC
     CALLSIGN: {station.call}
     CATEGORY-OPERATOR: SINGLE-OP
     CATEGORY-BAND: ALL
-    CATEGORY-MODE: MIXED
+    CATEGORY-MODE: {category.label}
     CATEGORY-POWER: {power_category(station.activity)}
     CREATED-BY: contestgen
 

@@ -1,6 +1,6 @@
 // Decides who works whom. These are the contest's true contacts, before any fault is injected.
 import random
-import ./bands { Channel, Mode }
+import ./bands { Channel, Mode, ModeCategory }
 import ./openings { Openings }
 import ./operators { Operators, draw_mode, minutes_between_looks }
 import ./stations { Station, pair_count }
@@ -36,7 +36,13 @@ pub spec fn is_in_time_order(contacts: [Contact]) -> Bool {
 }
 
 // Makes a contact for each slot. The slots have to be in order of time, and to fit their bands.
-pub fn arrange(stations: [Station], openings: Openings, slots: [Slot], seed: u64) -> List<Contact> {
+pub fn arrange(
+  stations: [Station],
+  openings: Openings,
+  slots: [Slot],
+  category: ModeCategory,
+  seed: u64,
+) -> List<Contact> {
   // No two stations meet twice on the same band and mode.
   claim has_no_repeat(result)
 
@@ -50,7 +56,7 @@ pub fn arrange(stations: [Station], openings: Openings, slots: [Slot], seed: u64
   claim every contact in result { max(contact.runner, contact.caller) < stations.size }
 
   var contacts = List<Contact>(), met = Set<Meeting>(), used = Map<Channel, Int>()
-  var rng = random.new(seed), operators = Operators.new(stations.size), next_look = 0
+  var rng = random.new(seed), operators = Operators.new(stations.size, category), next_look = 0
   for slot in slots {
     invariant every made in contacts { met.has(meeting_of(made.channel, made.runner, made.caller)) }
 
@@ -59,7 +65,7 @@ pub fn arrange(stations: [Station], openings: Openings, slots: [Slot], seed: u64
       next_look += minutes_between_looks
     }
 
-    channel = channel_with_room(slot, used, stations.size, edit rng)
+    channel = channel_with_room(slot, category, used, stations.size, edit rng)
     (a, b) = find_pair(channel, operators, met, stations.size, edit rng)
     (runner, caller) = if stations[a].activity >= stations[b].activity { (a, b) } else { (b, a) }
     kilohertz = operators.tune(runner, channel, edit rng)
@@ -75,14 +81,21 @@ pub fn arrange(stations: [Station], openings: Openings, slots: [Slot], seed: u64
 
 fn channel_with_room(
   slot: Slot,
+  category: ModeCategory,
   used: Map<Channel, Int>,
   station_count: Size,
   edit rng: random.Rng,
 ) -> Channel {
   claim result.band == slot.band
 
-  modes = if draw_mode(edit rng) is :cw { [Mode.cw, Mode.phone] } else { [Mode.phone, Mode.cw] }
+  modes = if draw_mode(category, edit rng) is :cw {
+    [Mode.cw, Mode.phone]
+  } else {
+    [Mode.phone, Mode.cw]
+  }
+
   for mode in modes {
+    if not category.allows(mode) { continue }
     channel = Channel { band: slot.band, mode }
     if (used.get(channel) else 0) < pair_count(station_count) { return channel }
   }

@@ -1,5 +1,6 @@
 // Generates a whole contest from a seed.
 import random
+import ./bands { ModeCategory }
 import ./contacts { Contact }
 import ./faults { Counts, Fault }
 import ./key { Finding }
@@ -19,9 +20,11 @@ pub data Request {
   faults: Counts,
   no_log: Size = 0,   // How many of the stations send no log.
   uniques: Size = 0,  // These stations, and their contacts, are in addition.
+  category: ModeCategory = :mixed,
 } where no_log < stations
 
 pub type Contest {
+  pub readonly category: ModeCategory,
   pub readonly openings: Openings,
   pub readonly book: Logbook,
   pub readonly findings: List<List<Finding>>,  // The faults in each log, if it's sent.
@@ -58,10 +61,11 @@ pub type Contest {
 const usual_log_size = 300
 
 // A small contest gets as many contacts as one band can hold, which fits whatever the seed.
-pub fn usual_contact_count(station_count: StationCount) -> Size {
-  claim result <= traffic.room_on_a_band(station_count)
+pub fn usual_contact_count(station_count: StationCount, category: ModeCategory) -> Size {
+  claim result <= traffic.room_on_a_band(station_count, category)
 
-  Size(min(i128(station_count) * usual_log_size / 2, traffic.room_on_a_band(station_count)))
+  room = traffic.room_on_a_band(station_count, category)
+  Size(min(i128(station_count) * usual_log_size / 2, room))
 }
 
 pub fn generate(request: Request) -> Contest {
@@ -73,7 +77,7 @@ pub fn generate(request: Request) -> Contest {
   claim if fails faults.TooManyFaults(_) and request.no_log == 0 { wanted > request.contacts }
 
   // A request that one band could hold is refused for nothing but its faults.
-  claim if request.contacts <= traffic.room_on_a_band(request.stations) {
+  claim if request.contacts <= traffic.room_on_a_band(request.stations, request.category) {
     succeeds or (wanted > 0 and fails faults.TooManyFaults(_))
   }
 
@@ -115,9 +119,9 @@ pub fn generate(request: Request) -> Contest {
   var seeds = random.new(request.seed)
   openings = Openings.new(seeds.next())
   entrants = stations.enter(request.stations, seeds.next())
-  room = traffic.room_on_a_band(request.stations)
+  room = traffic.room_on_a_band(request.stations, request.category)
   slots = traffic.draw(openings, request.contacts, room, seeds.next())
-  arranged = contacts.arrange(entrants, openings, slots, seeds.next())
+  arranged = contacts.arrange(entrants, openings, slots, request.category, seeds.next())
   spec between_entrants = arranged
   fault_seed = seeds.next()
   field = stations.withhold_logs(entrants, request.no_log, seeds.next())
@@ -125,7 +129,8 @@ pub fn generate(request: Request) -> Contest {
 
   // A unique can't make a dupe, so any band has room for them all.
   unique_slots = traffic.draw(openings, request.uniques, request.uniques, seeds.next())
-  true_contacts = uniques.add_contacts(everyone, arranged, unique_slots, seeds.next())
+  true_contacts =
+    uniques.add_contacts(everyone, arranged, unique_slots, request.category, seeds.next())
   prove if request.no_log == 0 {
     every contact in between_entrants {
       rules.are_senders(everyone, contact.runner, contact.caller)
@@ -145,6 +150,7 @@ pub fn generate(request: Request) -> Contest {
   proof uniques_are_logged_once(book, true_contacts)
   proof key.missing_lines_are_listed(book, findings)
   Contest {
+    category: request.category,
     openings,
     book,
     findings,
@@ -163,14 +169,14 @@ pub proof fn faults_change_nothing_else(request: Request, other_faults: Counts) 
   }
 }
 
-// Whatever is asked for, a seed has the same entrants, openings and contacts between entrants.
-// Nothing but their number decides which of them send no log.
+// Whatever is asked for, a seed has the same entrants and openings, and on the same modes it has
+// the same contacts between entrants. Nothing but their number decides which of them send no log.
 pub proof fn incomplete_logs_change_nothing_else(request: Request, changed: Request) {
   require changed.seed == request.seed, changed.stations == request.stations
   require changed.contacts == request.contacts
   claim if generate(request) returns one and generate(changed) returns other {
     one.openings == other.openings
-      and one.entrants_contacts == other.entrants_contacts
+      and (one.entrants_contacts == other.entrants_contacts or changed.category != request.category)
       and every id in 0..Int(request.stations) {
         (was, now) = (one.book.stations[id], other.book.stations[id])
         Station { ..now, role: was.role } == was

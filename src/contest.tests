@@ -144,7 +144,7 @@ const saturday = time.Date { year: 2027, month: 1, day: 9 }
 
 fn log_texts(made: Contest) -> List<Text> {
   List.filled_by(made.book.logs.size, id => {
-    cabrillo.log_text(made.book.stations[id], made.book.logs[id], saturday)
+    cabrillo.log_text(made.book.stations[id], made.book.logs[id], made.category, saturday)
   })
 }
 
@@ -154,6 +154,10 @@ fn check_contest(request: Request) {
   logs = log_texts(made).map(text => read_log(text))
   senders = made.book.stations.filter(station => station.sends_log()).map(station => station.call)
   rows = check_logs(calls, senders, logs)
+  for qso in logs.flat_map(log => log) {
+    expect (request.category, qso.mode) is (:cw, "CW") | (:ssb, "PH") | (:mixed, "CW" | "PH")
+  }
+
   expect key.csv_text(made.book, made.findings, saturday).lines()[1..].join("\n") == rows.join("\n")
 
   asked = request.faults
@@ -180,12 +184,19 @@ test "a plain checker finds just the faults in the key" (
   station_count: FewStations,
   wanted: [u8; 3],
 ) {
-  contact_count = usual_contact_count(station_count)
+  category = each(ModeCategory.all)
+  contact_count = usual_contact_count(station_count, category)
   duplicates = min(Int(wanted[0]), contact_count)
   misheard_calls = min(Int(wanted[1]), contact_count - duplicates)
   wrong_serials = min(Int(wanted[2]), contact_count - duplicates - misheard_calls)
   counts = Counts { duplicates, misheard_calls, wrong_serials }
-  check_contest(Request { seed, stations: station_count, contacts: contact_count, faults: counts })
+  check_contest(Request {
+    seed,
+    stations: station_count,
+    contacts: contact_count,
+    faults: counts,
+    category,
+  })
 }
 
 // Counts the contacts that are in at least this many sent logs, leaving out uniques.
@@ -206,13 +217,15 @@ test "with logs missing, faults can fill every contact that's in a sent log, and
   station_count: FewStations,
   wanted: [u8; 5],
 ) {
+  category = each(ModeCategory.all)
   clean = Request {
     seed,
     stations: station_count,
-    contacts: usual_contact_count(station_count),
+    contacts: usual_contact_count(station_count, category),
     faults: Counts {},
     no_log: Int(wanted[0]) % station_count,
     uniques: Int(wanted[3]) % 20,
+    category,
   }
 
   (room, room_for_not_in_log) = (contacts_in_logs(clean, 1), contacts_in_logs(clean, 2))
@@ -252,6 +265,7 @@ test "a contest may have no contacts, or only uniques" {
     contacts: 0,
     faults: Counts {},
     uniques: each(0, 40),
+    category: each(ModeCategory.all),
   })
 }
 
@@ -268,6 +282,19 @@ test "asking for faults doesn't change the true contacts" {
     kept = after.logs[id].map(line => (line.minute, line.kilohertz, line.partner))
     expect log.all(line => kept.has((line.minute, line.kilohertz, line.partner)))
   }
+}
+
+test "the mode changes no station and no opening, nor who sends no log" {
+  mixed = Request { seed: 3, stations: 20, contacts: 190, faults: Counts {}, no_log: 8, uniques: 5 }
+  single = Request { ..mixed, contacts: each(190, 50), category: each(ModeCategory.cw, :ssb) }
+  (before, after) = (generate(mixed), generate(single))
+  expect before.book.stations == after.book.stations and before.openings == after.openings
+}
+
+test "with one mode, a small contest has half as many contacts unless more are asked for" {
+  sizes: List<StationCount> = [2, 3, 100, 300, 301, 400]
+  category = each(ModeCategory.cw, :ssb)
+  expect sizes.map(size => usual_contact_count(size, category)) == [1, 3, 4950, 44850, 45150, 60000]
 }
 
 test "--no-log changes nothing in any log" {

@@ -35,7 +35,7 @@ fn Options.request(self) -> Request {
   Request {
     seed: @seed,
     stations: @stations,
-    contacts: @contacts else contest.usual_contact_count(@stations),
+    contacts: @contacts else contest.usual_contact_count(@stations, :mixed),
     faults: Counts {
       duplicates: @dupes,
       misheard_calls: @misheard,
@@ -69,7 +69,7 @@ fn save(folder: Path, made: Contest, start: Saturday) {
   file_trees.save_tree_with(folder, options, (edit tree) => {
     for id, station in made.book.stations {
       if not station.sends_log() { continue }
-      text = cabrillo.log_text(station, made.book.logs[id], start)
+      text = cabrillo.log_text(station, made.book.logs[id], made.category, start)
       tree.add_file("logs/{station.call}.log", fill: add => add(text))
     }
 

@@ -1,6 +1,6 @@
 // Tracks who is on the air and where, so that a log shows spells on one band and breaks for rest.
 import random
-import ./bands { Band, Channel, Dial, Minute, Mode }
+import ./bands { Band, Channel, Dial, Minute, Mode, ModeCategory }
 import ./openings { Openings }
 import ./stations { Station }
 
@@ -12,6 +12,7 @@ data Tuning { channel: Channel, dial: Dial }
 
 // A station is its position in the list of stations.
 pub type Operators {
+  category: ModeCategory,
   tunings: List<Tuning?>,  // A station that's off the air has none.
 
   // A station is in its channel's crowd once for each point of its activity. One that has been
@@ -19,12 +20,16 @@ pub type Operators {
   crowds: Map<Channel, List<Size>>,
 }
 
-pub fn Operators.new(station_count: Size) -> Operators {
-  Operators { tunings: List.filled(station_count, none), crowds: Map() }
+pub fn Operators.new(station_count: Size, category: ModeCategory) -> Operators {
+  Operators { category, tunings: List.filled(station_count, none), crowds: Map() }
 }
 
-pub fn draw_mode(edit rng: random.Rng) -> Mode {
-  if rng.chance(0.55) { :cw } else { :phone }
+pub fn draw_mode(category: ModeCategory, edit rng: random.Rng) -> Mode {
+  match category {
+    :cw => :cw
+    :ssb => :phone
+    :mixed => if rng.chance(0.55) { :cw } else { :phone }
+  }
 }
 
 // Some operators take a break or pick a new channel, favoring the bands that are most open.
@@ -39,7 +44,7 @@ pub fn Operators.look_around(
   @crowds.clear()
   for id, station in stations {
     if minute == 0 or rng.chance(chance_of_moving) {
-      @tunings[id] = draw_tuning(station, appeal, edit rng)
+      @tunings[id] = draw_tuning(station, appeal, @category, edit rng)
     }
 
     if @tunings[id] is some(tuning) {
@@ -48,11 +53,17 @@ pub fn Operators.look_around(
   }
 }
 
-fn draw_tuning(station: Station, appeal: [F64], edit rng: random.Rng) -> Tuning? {
+fn draw_tuning(
+  station: Station,
+  appeal: [F64],
+  category: ModeCategory,
+  edit rng: random.Rng,
+) -> Tuning? {
   is_awake = rng.chance(0.3 + 0.06 * F64(station.activity))
   if not is_awake { return none }
   band = Band.all[try rng.weighted(appeal)]
-  Tuning { channel: Channel { band, mode: draw_mode(edit rng) }, dial: rng.between(0, 1000) }
+  channel = Channel { band, mode: draw_mode(category, edit rng) }
+  Tuning { channel, dial: rng.between(0, 1000) }
 }
 
 // Picks a station from the channel's crowd. Returns none if it's empty, or that station has left.

@@ -1,6 +1,6 @@
 // Decides when contacts happen, and on which bands.
 import random
-import ./bands { Band, Mode, contest_minutes }
+import ./bands { Band, Mode, ModeCategory, contest_minutes }
 import ./openings { Openings }
 import ./stations { pair_count }
 
@@ -15,8 +15,10 @@ pub data Slot { second: Second, band: Band }
 // The band drew more contacts than its stations can make without a duplicate.
 pub data BandFull { band: Band }
 
-// Two stations can work each other once in each mode on a band.
-pub fn room_on_a_band(station_count: Size) -> i128 { pair_count(station_count) * Mode.all.size }
+// Two stations can work each other once in each of the contest's modes on a band.
+pub fn room_on_a_band(station_count: Size, category: ModeCategory) -> i128 {
+  pair_count(station_count) * Mode.all.count(mode => category.allows(mode))
+}
 
 // Returns the slots in order of time. Each falls on a band and minute with a chance that's
 // proportional to the opening there, and `room` is how many one band can hold.

@@ -36,5 +36,7 @@ test "a band takes as many contacts as it has room for, and no more" {
   expect draw(openings, 50, busiest - 1, 1) fails BandFull { .. }
 }
 
-expect room_on_a_band(2) == 2
-expect room_on_a_band(5) == 20
+expect room_on_a_band(2, :mixed) == 2
+expect room_on_a_band(5, :mixed) == 20
+expect room_on_a_band(2, :cw) == 1
+expect room_on_a_band(5, :ssb) == 10

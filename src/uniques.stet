@@ -1,6 +1,6 @@
 // Finds each unique its one contact. It goes by the entrants' contacts, and changes none of them.
 import random
-import ./bands { Band, Channel }
+import ./bands { Band, Channel, ModeCategory }
 import ./contacts { Contact, has_no_repeat, is_in_time_order }
 import ./operators { draw_mode }
 import ./rules { is_sender, is_unique }
@@ -30,6 +30,7 @@ pub fn add_contacts(
   stations: [Station],
   take contacts: List<Contact>,
   slots: [Slot],
+  category: ModeCategory,
   seed: u64,
 ) -> List<Contact> {
   proved require is_in_time_order(contacts)
@@ -57,7 +58,7 @@ pub fn add_contacts(
   }
 
   if slots.is_empty() { return contacts }
-  added = arrange(stations, contacts, slots, seed)
+  added = arrange(stations, contacts, slots, category, seed)
   prove every id in stations.size - slots.size..stations.size {
     added[id - (stations.size - slots.size)].caller == id
   }
@@ -76,7 +77,13 @@ pub fn add_contacts(
 }
 
 // Makes a contact for each slot. Both lists have to be in order of time.
-fn arrange(stations: [Station], contacts: [Contact], slots: [Slot], seed: u64) -> List<Contact> {
+fn arrange(
+  stations: [Station],
+  contacts: [Contact],
+  slots: [Slot],
+  category: ModeCategory,
+  seed: u64,
+) -> List<Contact> {
   proved require every contact in contacts { contact.channel.band.has(contact.kilohertz) }
   claim result.size == slots.size
   claim every i, slot in slots {
@@ -102,7 +109,7 @@ fn arrange(stations: [Station], contacts: [Contact], slots: [Slot], seed: u64) -
 
     // If nobody is on the band, someone is called to it, so that the rate follows the opening.
     runner = seen.last_to_arrive(slot.band) else rng.choice(senders) else panic("one sends a log")
-    spot = seen.spot_of(runner, slot.band, edit rng)
+    spot = seen.spot_of(runner, slot.band, category, edit rng)
     added.push(Contact {
       second: slot.second,
       channel: spot.channel,
@@ -156,9 +163,15 @@ fn Sightings.last_to_arrive(edit self, band: Band) -> Size? {
 }
 
 // A station that hasn't been on the band yet picks a frequency, and keeps it.
-fn Sightings.spot_of(edit self, id: Size, band: Band, edit rng: random.Rng) -> Spot {
+fn Sightings.spot_of(
+  edit self,
+  id: Size,
+  band: Band,
+  category: ModeCategory,
+  edit rng: random.Rng,
+) -> Spot {
   if @spots.get((id, band)) is some(spot) { return spot }
-  channel = Channel { band, mode: draw_mode(edit rng) }
+  channel = Channel { band, mode: draw_mode(category, edit rng) }
   spot = Spot { channel, kilohertz: channel.kilohertz(rng.between(0, 1000)) }
   @spots[(id, band)] = spot
   spot
