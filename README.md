@@ -1,22 +1,24 @@
 # contestgen
 
 Generates the logs of an amateur radio contest in which the right answer is known, for testing
-log-checking software. European stations work each other for 48 hours on 160 to 10 meters, on CW
-and phone. Each band opens and fades with the sun and with Perlin noise, and the rates follow.
+log-checking software. European stations work each other for 48 hours on 160 to 10 meters, on CW,
+phone or both. Each band opens and fades with the sun and with Perlin noise, and the rates follow.
 
 Build it with `stet build`, which writes tmp/main. Then:
 
     tmp/main clean
     tmp/main faulty --seed 7 --stations 200 --dupes 40 --misheard 100 --wrong-serials 60
     tmp/main incomplete --no-log 20 --uniques 30 --not-in-log 50 --misheard 100
+    tmp/main morse --mode cw --stations 400
 
 | Option | What it sets | Default |
 |-|-|-|
 | `--seed N` | The same seed and options give the same files | 1 |
+| `--mode MODE` | `cw`, `ssb` for phone, or `mixed` for both, in upper or lower case | `mixed` |
 | `--stations N` | How many stations take part | 100 |
 | `--no-log N` | How many of them send no log, mostly the less active. At least one has to send one | 0 |
 | `--uniques N` | How many more stations make just one contact, and send no log | 0 |
-| `--contacts N` | How many contacts there are in all, not counting dupes or uniques | 150 × stations, or stations × (stations − 1) if that's fewer |
+| `--contacts N` | How many contacts there are in all, not counting dupes or uniques | 150 × stations, or what one band can hold if that's fewer: stations × (stations − 1), and half of that with one mode |
 | `--dupes N` | How many contacts are made a second time | 0 |
 | `--misheard N` | How many calls are logged wrongly | 0 |
 | `--wrong-serials N` | How many received serials are logged wrongly | 0 |
@@ -29,7 +31,8 @@ of 10,000 stations and 1.5 million contacts takes about 4 seconds and 530 MB of 
 ## What it writes
 The folder has to be new or empty, and appears whole or not at all.
 
-- **logs/CALL.log** is each log that's sent, in Cabrillo 3.0.
+- **logs/CALL.log** is each log that's sent, in Cabrillo 3.0. Its `CATEGORY-MODE` is `CW`, `SSB` or
+  `MIXED`.
 - **rates.svg** shows the contacts in each hour on each band, logged or not, beside its opening.
 - **key.csv** has a row for each faulty line, in order of log and serial. In `faulty`, it begins:
 

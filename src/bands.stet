@@ -27,6 +27,15 @@ pub table ModeCategory | label: Str {
   mixed                | "MIXED"
 }
 
+pub ModeCategory is Shown {
+  fn text(self) -> Text { @name }
+}
+
+pub ModeCategory is FromText {
+  misfit = "has to be cw, ssb or mixed"
+  fn read(text: Str) -> ModeCategory? { ModeCategory.from_name(text.lower_ascii()) }
+}
+
 pub fn ModeCategory.allows(self, mode: Mode) -> Bool {
   match self {
     :cw => mode is :cw

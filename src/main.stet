@@ -5,6 +5,7 @@ import file_trees
 import io
 import system
 import time
+import ./bands { ModeCategory }
 import ./cabrillo
 import ./calendar { Saturday }
 import ./chart
@@ -17,6 +18,7 @@ import ./traffic { BandFull }
 data Options {
   folder: cli.File,
   seed: u64 = 1,                 // the same seed and options give the same files
+  mode: ModeCategory = :mixed,   // cw, ssb or mixed
   stations: StationCount = 100,  // how many stations take part
   no_log: Size = 0,              // how many of them send no log
   uniques: Size = 0,             // how many more stations make one contact each, and send no log
@@ -29,13 +31,13 @@ data Options {
   date: Saturday = time.Date { year: 2027, month: 1, day: 9 },  // the Saturday that it starts on
 } where no_log < stations, "--no-log has to be less than --stations, so that one sends a log"
 
-Options is cli.Cli { folder as "FOLDER" }
+Options is cli.Cli { folder as "FOLDER", mode as "--mode MODE" }
 
 fn Options.request(self) -> Request {
   Request {
     seed: @seed,
     stations: @stations,
-    contacts: @contacts else contest.usual_contact_count(@stations, :mixed),
+    contacts: @contacts else contest.usual_contact_count(@stations, @mode),
     faults: Counts {
       duplicates: @dupes,
       misheard_calls: @misheard,
@@ -44,6 +46,7 @@ fn Options.request(self) -> Request {
     },
     no_log: @no_log,
     uniques: @uniques,
+    category: @mode,
   }
 }
 

@@ -180,6 +180,77 @@ test "a refusal gives the room for the kinds of fault that don't fit" with scena
   })
 }
 
+// In Morse code a 4 is close to a 5, and on phone an N sounds like an M.
+test "a CW or a phone contest has that mode in its headers, lines and key" with scenarios {
+  (mode, header, line, row) = each(
+    (
+      "cw",
+      "CW",
+      "QSO:  7002 CW 2027-01-09 1308 G4NR          599 001    OH2HLX        599 001",
+      "CW,G5NR,misheard_call,G5NR",
+    ),
+    (
+      "ssb",
+      "SSB",
+      "QSO:  7132 PH 2027-01-09 1308 G4NR          59  001    OH2HLX        59  001",
+      "PH,G4MR,misheard_call,G4MR",
+    ),
+  )
+
+  with_tool(() => {
+    expect run_command("out --stations 2 --misheard 1 --mode {mode}").stdout
+      == "2 logs, 1 contact, 0 dupes, 1 misheard call, 0 wrong serials\n"
+    log = (read_file("out/logs/G4NR.log") else "").lines()
+    expect log.filter(text => text.starts_with("QSO:")) == [line]
+    expect log.has("CATEGORY-MODE: {header}")
+    expect read_file("out/key.csv")
+      == key_header + "OH2HLX,001,2027-01-09,1308,40m,{row},G4NR,,yes\n"
+  })
+}
+
+test "the mode may be in either case, and goes with the other options" with scenarios {
+  (options, summary_line) = each(
+    (
+      "--mode cw --stations 400",
+      "400 logs, 60,000 contacts, 0 dupes, 0 misheard calls, 0 wrong serials",
+    ),
+    (
+      "--mode ssb --stations 400 --contacts 5000 --no-log 100 --uniques 200 --not-in-log 50 --dupes 40 --misheard 100 --wrong-serials 60",
+      "300 logs, 5,000 contacts, 40 dupes, 100 misheard calls, 60 wrong serials, 50 not in log, 100 stations with no log, 200 uniques",
+    ),
+    (
+      "--mode CW --stations 2 --contacts 1 --dupes 1",
+      "2 logs, 1 contact, 1 dupe, 0 misheard calls, 0 wrong serials",
+    ),
+    ("--mode mixed", "100 logs, 9,900 contacts, 0 dupes, 0 misheard calls, 0 wrong serials"),
+    ("--mode Mixed --stations 2", "2 logs, 2 contacts, 0 dupes, 0 misheard calls, 0 wrong serials"),
+  )
+
+  with_tool(() => {
+    expect run_command("out {options}") == CommandResult { stdout: "{summary_line}\n" }
+  })
+}
+
+test "refuses any other mode, and more than one mode has room for" with scenarios {
+  with_tool(() => {
+    for mode in ["rtty", "phone", "ph", "c", "cw,ssb", ""] {
+      expect run_command("out --mode={mode}")
+        == refusal(2, "--mode has to be cw, ssb or mixed (see --help)")
+    }
+
+    expect run_command("out --mode SSB --stations 2 --contacts 1 --misheard 1 --wrong-serials 1")
+      == refusal(2, "each fault needs a contact of its own, so ask for at most 1 in all, not 2")
+
+    // Two stations can make just one contact on each of the six bands.
+    expect run_command("out --mode cw --stations 2 --contacts 7") == refusal(
+      2,
+      "40m can't hold its share of 7 contacts without duplicates, so raise --stations or lower "
+        + "--contacts",
+    )
+    expect read_file("out/key.csv") is none
+  })
+}
+
 test "all 64 bits of the seed count" with scenarios {
   with_tool(() => {
     expect run_command("low --stations 2 --seed 1").exit_code == 0

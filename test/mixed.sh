@@ -8,11 +8,13 @@ export LC_ALL=C
 check() {
   expected=$1
   shift
-  "$PROGRAM" out "$@" > summary
-  actual=$(ls out/logs | cat summary - out/logs/*.log out/key.csv out/rates.svg | cksum)
-  echo "$*: $actual"
-  [ "$actual" = "$expected" ]
-  rm -r out
+  for mode in "" "--mode mixed"; do
+    "$PROGRAM" out $mode "$@" > summary
+    actual=$(ls out/logs | cat summary - out/logs/*.log out/key.csv out/rates.svg | cksum)
+    echo "$mode $*: $actual"
+    [ "$actual" = "$expected" ]
+    rm -r out
+  done
 }
 
 check "3791874176 1589839"
