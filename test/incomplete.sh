@@ -1,12 +1,12 @@
 #!/bin/sh
 # Runs the built program, $PROGRAM, on a large contest with incomplete logs, and checks the files
 # that it saves. Once the key's corrections are made, a line whose station sent a log has to have
-# its match there, unless the key lists it as not in log.
+# its match there, unless the key lists it as not in log. Any arguments are more options for it.
 set -eu
 
 "$PROGRAM" whole --stations 1500
 "$PROGRAM" big --stations 1500 --no-log 400 --uniques 5000 --not-in-log 6000 \
-  --dupes 2000 --misheard 4000 --wrong-serials 3000
+  --dupes 2000 --misheard 4000 --wrong-serials 3000 "$@"
 ls whole/logs > entrants
 ls big/logs > senders
 [ "$(wc -l < senders)" -eq 1100 ]
