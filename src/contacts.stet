@@ -35,6 +35,10 @@ pub spec fn is_in_time_order(contacts: [Contact]) -> Bool {
   }
 }
 
+pub spec fn are_on_allowed_modes(contacts: [Contact], category: ModeCategory) -> Bool {
+  every contact in contacts { category.allows(contact.channel.mode) }
+}
+
 // Makes a contact for each slot. The slots have to be in order of time, and to fit their bands.
 pub fn arrange(
   stations: [Station],
@@ -52,6 +56,7 @@ pub fn arrange(
     result[i].second == slot.second and result[i].channel.band == slot.band
   }
 
+  claim are_on_allowed_modes(result, category)
   claim every contact in result { contact.channel.band.has(contact.kilohertz) }
   claim every contact in result { max(contact.runner, contact.caller) < stations.size }
 
@@ -86,7 +91,7 @@ fn channel_with_room(
   station_count: Size,
   edit rng: random.Rng,
 ) -> Channel {
-  claim result.band == slot.band
+  claim result.band == slot.band and category.allows(result.mode)
 
   modes = if draw_mode(category, edit rng) is :cw {
     [Mode.cw, Mode.phone]

@@ -58,6 +58,8 @@ pub type Contest {
   // The band that a checker gets from a line's frequency is the band that these rules speak of.
   claim rules.has_frequencies_in_band(@book)
 
+  claim rules.keeps_to_its_modes(@book, @category)
+
 const usual_log_size = 300
 
 // A small contest gets as many contacts as one band can hold, which fits whatever the seed.
@@ -100,6 +102,7 @@ pub fn generate(request: Request) -> Contest {
     }
   }
 
+  claim if succeeds { result.category == request.category }
   claim if succeeds { result.entrants_contacts.size == request.contacts }
   claim if succeeds {
     result.true_contacts.size == request.contacts + request.uniques
@@ -147,6 +150,7 @@ pub fn generate(request: Request) -> Contest {
 
   proof dupes_use_open_bands(book, true_contacts, openings)
   proof dupes_stay_in_band(book, true_contacts)
+  proof dupes_keep_their_mode(book, true_contacts, request.category)
   proof uniques_are_logged_once(book, true_contacts)
   proof key.missing_lines_are_listed(book, findings)
   Contest {
@@ -185,6 +189,19 @@ pub proof fn incomplete_logs_change_nothing_else(request: Request, changed: Requ
   }
 }
 
+// The mode leaves a seed's stations and openings as they were, and the same stations send no log.
+// That holds for any number of contacts, since the default number depends on the mode.
+pub proof fn mode_changes_no_station(
+  request: Request,
+  category: ModeCategory,
+  contact_count: Size,
+) {
+  claim if generate(request) returns one
+      and generate(Request { ..request, category, contacts: contact_count }) returns other {
+    one.book.stations == other.book.stations and one.openings == other.openings
+  }
+}
+
 // Faults are refused only if the contest without them has too few contacts that could take them,
 // and then the refusal says how many it has.
 pub proof fn faults_fit_whenever_they_can(request: Request) {
@@ -217,6 +234,12 @@ proof fn dupes_stay_in_band(book: Logbook, true_contacts: [Contact]) {
   require rules.has_no_other_line(book, true_contacts)
   require every contact in true_contacts { contact.channel.band.has(contact.kilohertz) }
   claim rules.has_frequencies_in_band(book)
+}
+
+proof fn dupes_keep_their_mode(book: Logbook, true_contacts: [Contact], category: ModeCategory) {
+  require rules.has_no_other_line(book, true_contacts)
+  require contacts.are_on_allowed_modes(true_contacts, category)
+  claim rules.keeps_to_its_modes(book, category)
 }
 
 proof fn uniques_are_logged_once(book: Logbook, true_contacts: [Contact]) {

@@ -1,4 +1,5 @@
 // The rules about a finished contest's logs, as terms for claims.
+import ./bands { ModeCategory }
 import ./contacts { Contact }
 import ./logbook { Line, Logbook, is_line_of }
 import ./openings { Openings }
@@ -48,6 +49,16 @@ pub spec fn uses_only_open_bands(book: Logbook, openings: Openings) -> Bool {
 pub spec fn has_frequencies_in_band(book: Logbook) -> Bool {
   every log in book.logs {
     every line in log { line.channel.band.has(line.kilohertz) }
+  }
+}
+
+// A CW contest has nothing but CW, and a phone contest nothing but phone. A row of the key is about
+// one of these lines, and has its mode.
+pub spec fn keeps_to_its_modes(book: Logbook, category: ModeCategory) -> Bool {
+  every log in book.logs {
+    every line in log {
+      (category, line.channel.mode) is (:cw, :cw) | (:ssb, :phone) | (:mixed, _)
+    }
   }
 }
 

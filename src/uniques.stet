@@ -1,7 +1,7 @@
 // Finds each unique its one contact. It goes by the entrants' contacts, and changes none of them.
 import random
 import ./bands { Band, Channel, ModeCategory }
-import ./contacts { Contact, has_no_repeat, is_in_time_order }
+import ./contacts { Contact, are_on_allowed_modes, has_no_repeat, is_in_time_order }
 import ./operators { draw_mode }
 import ./rules { is_sender, is_unique }
 import ./stations { Station }
@@ -44,6 +44,7 @@ pub fn add_contacts(
   claim every contact in contacts { result.has(contact) }
   claim if has_no_repeat(contacts) { has_no_repeat(result) }
   claim gives_each_one_contact(stations, result)
+  claim if are_on_allowed_modes(contacts, category) { are_on_allowed_modes(result, category) }
   claim every contact in result { contact.channel.band.has(contact.kilohertz) }
 
   // Uniques make no room for faults.
@@ -86,6 +87,7 @@ fn arrange(
 ) -> List<Contact> {
   proved require every contact in contacts { contact.channel.band.has(contact.kilohertz) }
   claim result.size == slots.size
+  claim if are_on_allowed_modes(contacts, category) { are_on_allowed_modes(result, category) }
   claim every i, slot in slots {
     result[i].second == slot.second
       and result[i].channel.band == slot.band
@@ -98,6 +100,9 @@ fn arrange(
   var rng = random.new(seed), seen = Sightings {}, next = 0, added = List<Contact>()
   for i, slot in slots {
     invariant seen.has_only_senders(stations)
+    invariant if are_on_allowed_modes(contacts, category) {
+      seen.has_only_allowed_modes(category) and are_on_allowed_modes(added, category)
+    }
 
     while contacts.get(next) is some(contact) and contact.second <= slot.second {
       for id in [contact.runner, contact.caller] {
@@ -135,6 +140,10 @@ type Sightings {
 
 spec fn Sightings.has_only_senders(self, stations: [Station]) -> Bool {
   every id, _ in @places { is_sender(stations, id) }
+}
+
+spec fn Sightings.has_only_allowed_modes(self, category: ModeCategory) -> Bool {
+  every _, spot in @spots { category.allows(spot.channel.mode) }
 }
 
 fn Sightings.note(edit self, id: Size, contact: Contact) {
