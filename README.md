@@ -60,6 +60,7 @@ The folder has to be new or empty, and appears whole or not at all.
 - A unique makes one contact, with a station that sends a log. It sends serial 1, and the contact
   has no fault.
 - Each line's frequency is inside its band, so a checker gets the same band from it.
+- In a CW or a phone contest, every line is on that mode, and so every fault in the key is too.
 - Each log is in order of time, and its serials start at 1 and rise by one.
 - A logged call is either the true one, or differs from it by exactly one character and is no
   station's call. It never makes a line look like a dupe.
@@ -72,10 +73,11 @@ The folder has to be new or empty, and appears whole or not at all.
 - Asking for other faults leaves a seed's stations, openings and true contacts as they were. So does
   changing `--no-log` or `--uniques`, apart from the uniques and their contacts. Neither faults nor
   uniques change who sends no log.
+- Changing the mode leaves a seed's stations and openings as they were, and who sends no log.
 
-It's also proved that the default number of contacts is never refused for want of room, and that
-faults are refused only if too few contacts could take them. The claims are on `Contest` and
-`generate` in src/contest.stet, and on `Logbook`, and their terms are in src/rules.stet.
+It's also proved that the default number of contacts is never refused for want of room, in any
+mode, and that faults are refused only if too few contacts could take them. The claims are on
+`Contest` and `generate` in src/contest.stet, and on `Logbook`, and their terms are in src/rules.stet.
 
 **Where the proofs stop:** at the data. They don't cover reading the options, or writing the files'
 text, which is where the logs that aren't sent and the lines that aren't logged are dropped. Nor do
@@ -87,6 +89,8 @@ hadn't, the run would stop with a panic and save nothing.
 **Only tested:**
 - The text of the logs and the key, including `checkable`, which separate checkers read back and
   cross-check.
+- That a line's report and frequency suit its mode, and that a log's header has the contest's mode.
+- That a mixed contest's files and summary are byte for byte as they were before `--mode`.
 - That openings are smooth, and that rates are in proportion to them, in contests without dupes.
 - That the less active are likelier to send no log, and that a unique takes its station's frequency.
 - That `--no-log` alone leaves the sent logs byte for byte as they were.
