@@ -49,13 +49,14 @@ The folder has to be new or empty, and appears whole or not at all.
   sends that serial again in its next contact, so its log has no gap.
 
 ## How far to trust it
+A *true contact* is one that two stations really made, however it was logged, and that isn't a dupe.
+
 **Proved,** of every contest that the command goes on to save, before it's turned into text:
-- It has as many stations, stations with no log, uniques, true contacts and dupes as were asked for,
-  and no two stations share a call. Apart from dupes, no two stations work each other twice on one
-  band and mode.
+- It has as many stations, stations with no log, uniques, contacts and dupes as were asked for.
+- No two stations share a call. Apart from dupes, no two work each other twice on one band and mode.
 - When both stations send logs, their contact is in both, unless the key lists it as `not_in_log`,
-  and then it's in exactly one. When one sends a log, the contact is in that one. The logs have
-  nothing else but dupes of the true contacts.
+  and then it's in exactly one. When only one sends a log, the contact is in that one.
+- Every line of a log is a true contact, or a dupe of one.
 - The two lines of a contact have the same band, mode and frequency, and times within one minute.
 - A unique makes one contact, with a station that sends a log. It sends serial 1, and the contact
   has no fault.
@@ -66,13 +67,14 @@ The folder has to be new or empty, and appears whole or not at all.
   station's call. It never makes a line look like a dupe.
 - A contact has one fault at most. One that's repeated is repeated once, with no mistake either time.
 - A misheard call or a wrong serial is in a log that's sent, and a dupe is in at least one.
-- A dupe comes at a later second if the station that held the frequency holds one on that band and
-  mode again.
-- The key lists every fault in the logs that are sent once, and nothing else.
-- Each line is on a band that the contest's openings have open in that minute or the one before.
-- Asking for other faults leaves a seed's stations, openings and true contacts as they were. So does
-  changing `--no-log` or `--uniques`, apart from the uniques and their contacts. Neither faults nor
-  uniques change who sends no log.
+- A dupe comes later than the first contact, provided that the station that was called takes calls
+  on that band and mode again. It may be only a second later, so the logs can show the same minute.
+- The key names each faulty line of the logs that are sent once, with its kind of fault, and names
+  no other line.
+- Each line's band is open in the minute that's logged, or in the one before.
+- Changing the numbers of faults leaves a seed's stations, openings and true contacts as they were.
+  So does changing `--no-log` or `--uniques`, apart from the uniques and their contacts. Neither
+  faults nor uniques change who sends no log.
 - Changing the mode leaves a seed's stations and openings as they were, and who sends no log.
 
 It's also proved that the default number of contacts is never refused for want of room, in any
@@ -80,15 +82,15 @@ mode, and that faults are refused only if too few contacts could take them. The 
 `Contest` and `generate` in src/contest.stet, and on `Logbook`, and their terms are in src/rules.stet.
 
 **Where the proofs stop:** at the data. They don't cover reading the options, or writing the files'
-text, which is where the logs that aren't sent and the lines that aren't logged are dropped. Nor do
-they show that a run ends, or that it can't panic or run out of memory.
+text. That's the step that drops the logs that aren't sent and the lines that aren't logged, and that
+fills in the key's `logged`, `correct`, `repeats` and `checkable`. Nor do the proofs show that a run
+ends, or that it can't panic or run out of memory.
 
 **Checked on every run:** the key has exactly as many faults of each kind as were asked for. If it
 hadn't, the run would stop with a panic and save nothing.
 
 **Only tested:**
-- The text of the logs and the key, including `checkable`, which separate checkers read back and
-  cross-check.
+- The text of the logs and the key, which separate checkers read back and cross-check.
 - That a line's report and frequency suit its mode, and that a log's header has the contest's mode.
 - That a mixed contest's files and summary are byte for byte as they were before `--mode`.
 - That openings are smooth, and that rates are in proportion to them, in contests without dupes.
