@@ -1,6 +1,7 @@
 // These tests run the real main on a simulated machine.
+import file_details
 import server/scenarios {
-  CommandResult, check_all_or_nothing, check_concurrent, read_file, run_command,
+  CommandResult, check_all_or_nothing, check_concurrent, main_host, read_file, run_command,
 }
 import system { FakeDisk }
 
@@ -266,6 +267,31 @@ test "leaves a folder that's in use alone" with scenarios {
     expect run_command(". --stations 2")
       == refusal(1, "can't save \".\": name a folder other than the current one")
     expect read_file("taken/notes") == "mine"
+  })
+}
+
+const staff = 50
+
+fn make_empty_folder(path: Path, mode: Int, group: Int = 0, user: Int = 0) {
+  io.make_folders(path)
+  file_details.chown(path, user, group)
+  file_details.chmod(path, mode)
+}
+
+fn group_and_mode(path: Path) -> (Int, Int) {
+  found = file_details.metadata(path, follow: false) else panic("it's missing")
+  (found.group, found.mode)
+}
+
+test "a shared folder stays shared" with scenarios {
+  (mode, group_inside) = each((0o2770, staff), (0o775, 0))
+  with_tool(() => {
+    main_host().run_function(() => make_empty_folder("out", mode, staff))
+    expect run_command("out --stations 2").exit_code == 0
+    main_host().run_function(() => {
+      expect group_and_mode("out") == (staff, mode)
+      expect group_and_mode("out/logs/G4NR.log") == (group_inside, 0o644)
+    })
   })
 }
 
