@@ -4,6 +4,7 @@ import server/scenarios {
   CommandResult, check_all_or_nothing, check_concurrent, main_host, read_file, run_command,
 }
 import system { FakeDisk }
+import unix { FakeProcess, Process }
 
 fn with_tool(scene: fn()) {
   scenarios.run(main, autostart: false, files: [("taken/notes", "mine")], scene)
@@ -293,6 +294,65 @@ test "a shared folder stays shared" with scenarios {
       expect group_and_mode("out/logs/G4NR.log") == (group_inside, 0o644)
     })
   })
+}
+
+type Umask = Int where 0 <= it <= 0o77
+
+fn save_small_contest(folder: Path) {
+  made = contest.generate(Request { seed: 1, stations: 2, contacts: 2, faults: Counts {} })
+  save(folder, made, time.Date { year: 2027, month: 1, day: 9 })
+}
+
+const saved_files: List<Text> = ["key.csv", "logs/G4NR.log", "logs/OH2HLX.log", "rates.svg"]
+
+// Takes the group and the mode that `out` had before the save.
+fn expect_shared_as_before(group: Int, mode: Int, umask: Int = 0o22) {
+  expect group_and_mode("out") == (group, mode)
+
+  setgid = mode & 0o2000
+  group_inside = if setgid != 0 { group } else { 0 }
+  expect group_and_mode("out/logs") == (group_inside, setgid | (0o777 & ~umask))
+  for name in saved_files {
+    path = Path.inside("out", name) else panic("it's inside")
+    expect group_and_mode(path) == (group_inside, 0o666 & ~umask)
+  }
+}
+
+test "an empty folder keeps any group and mode, under any umask" (
+  bits: [Bool; 12],
+  umask: Umask,
+  is_own_group: Bool,
+) with Fs, Disk, FileInfo, FileControl = FakeDisk.new(), Process = FakeProcess.new() {
+  var mode = 0
+  for is_set in bits { mode = mode * 2 + Int(is_set) }
+  group = if is_own_group { 0 } else { staff }
+  Fs.ignores_modes = true
+  Fs.default_umask = umask
+  make_empty_folder("out", mode, group)
+  save_small_contest("out")
+  expect_shared_as_before(group, mode, umask)
+}
+
+test "whichever call fails, the contest is whole or missing, and shared if the save succeeds"
+    with Fs, Disk, FileInfo, FileControl = FakeDisk.new(), Process = FakeProcess.new() {
+  make_empty_folder("out", 0o2770, staff)
+  io.sync("out")
+  last_call = 300
+  failing_call = each(0..=last_call)
+  Fs.failing_calls = [failing_call]
+  var has_failed = false
+  save_small_contest("out") catch _ { has_failed = true }
+  if failing_call == last_call { expect not Fs.failing_calls.is_empty() and not has_failed }
+
+  Fs.failing_calls = []
+  Disk.restart(0)
+  if has_failed and io.list_names("out").is_empty() {
+    expect group_and_mode("out") == (staff, 0o2770)
+    return
+  }
+
+  expect saved_files.all(name => Fs.files.has("out/{name}"))
+  if not has_failed { expect_shared_as_before(staff, 0o2770) }
 }
 
 test "a run needn't be allowed to look at the current folder"
