@@ -48,6 +48,19 @@ The folder has to be new or empty, and appears whole or not at all.
   can't confirm those. For `not_in_log`, the row names the line that remains. The other station
   sends that serial again in its next contact, so its log has no gap.
 
+## Saving in a shared folder
+An empty folder keeps its group and its whole mode. If it has the setgid bit, everything that's saved
+in it gets its group too. The files' own modes come from your umask, so with 077 they're still private.
+
+The contest is put in the empty folder's place, and is then given that group and mode. If that fails,
+the run names them and exits with 1. The whole contest is then there, but the folder and its files may
+have your own group, and the folder a different mode, until you run `chgrp` and `chmod`. A run that's
+killed just then leaves the same.
+
+Access lists and other extended attributes aren't kept, so set them again afterwards, or name a new
+folder inside the one that has them. Where there was an access list, the mode's group bits were the
+most that it allowed anyone, and the folder's group now gets all of that.
+
 ## How far to trust it
 A *true contact* is one that two stations really made, however it was logged, and that isn't a dupe.
 

@@ -12,6 +12,7 @@ import ./chart
 import ./contest { Contest, Request, StationCount }
 import ./faults { Counts, TooManyFaults }
 import ./key
+import ./sharing { NotRestored }
 import ./traffic { BandFull }
 
 // Generates the logs of an amateur radio contest, in a new or empty FOLDER.
@@ -62,11 +63,12 @@ fn is_current(folder: Path) -> Bool {
 fn save(folder: Path, made: Contest, start: Saturday) {
   if is_current(folder) { fail IsCurrentFolder {} }
 
+  before = sharing.of_folder(folder) catch e { fail e.error() }
   options = system.TreeOptions {
     max_total_bytes: Size.largest(),
     max_entries: Size.largest(),
     mode: 0o666,
-    allow_empty_target: true,
+    allow_empty_target: before is not none,  // One that turns up later would lose its sharing.
   }
 
   file_trees.save_tree_with(folder, options, (edit tree) => {
@@ -79,6 +81,8 @@ fn save(folder: Path, made: Contest, start: Saturday) {
     tree.add_file("key.csv", fill: add => add(key.csv_text(made.book, made.findings, start)))
     tree.add_file("rates.svg", fill: add => add(chart.svg_text(made.book, made.openings, start)))
   })
+
+  if before is some(kept) { sharing.restore(folder, kept) }
 }
 
 fn summary(request: Request) -> Text {
@@ -121,6 +125,8 @@ fn main() -> u8 {
   // The limits let it read the current folder, but all that it asks is which folder that is.
   claim never uses files except [
     io.is_same_file,
+    sharing.of_folder,
+    sharing.restore,
     file_trees.save_tree_with,
     file_trees.TreeWriter.add_file,
   ]
@@ -138,6 +144,7 @@ fn main() -> u8 {
   save(options.folder.path(), made, options.date) catch e {
     why: Text = match e {
       IsCurrentFolder(_) => "name a folder other than the current one"
+      NotRestored(lost) => "the contest is there, but {lost.sharing} couldn't be kept: {lost.cause}"
       error.Error(failure) if failure.code == "exists" => "it has to be a new or empty folder"
       else => "{e}"
     }

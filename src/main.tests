@@ -355,6 +355,19 @@ test "whichever call fails, the contest is whole or missing, and shared if the s
   if not has_failed { expect_shared_as_before(staff, 0o2770) }
 }
 
+test "says so if the disk ignores the mode" with scenarios {
+  with_tool(() => {
+    main_host().run_function(() => make_empty_folder("out", 0o775))
+    main_host().edit_disk(disk => { disk.fixed_mode = 0o755 })
+    expect run_command("out --stations 2") == refusal(
+      1,
+      "can't save \"out\": the contest is there, but group 0 and mode 775 couldn't be kept: "
+        + "\"out\": access is denied",
+    )
+    expect saved_files.all(name => read_file("out/{name}") is not none)
+  })
+}
+
 test "a run needn't be allowed to look at the current folder"
     with Fs, Disk, FileInfo, FileControl = FakeDisk.new() {
   io.make_folders("out")

@@ -1,0 +1,67 @@
+// A save puts a new folder in the place of the user's empty one. This gives it the old one's group
+// and mode, so that a shared folder stays shared.
+import file_details
+import io
+import unix { Metadata }
+
+const setgid = 0o2000
+
+pub data Sharing { group: Int, mode: Int }
+
+pub Sharing is Shown {
+  fn text(self) -> Text { "group {@group} and mode {@mode.to_radix(8, 3)}" }
+}
+
+// Returns none unless `path` is a folder, and not a link to one.
+pub fn of_folder(path: Path) -> Sharing? {
+  found = try file_details.metadata(path, follow: false)
+  if found.kind is :folder { Sharing { group: found.group, mode: found.mode } } else { none }
+}
+
+// The contest has been saved whole, but its folder may not be shared as it was.
+pub data NotRestored { sharing: Sharing, cause: io.Error }
+
+// Gives `folder` the group and the mode that it had before the save. If that mode has the setgid
+// bit, what's inside gets what it would have inherited.
+pub fn restore(folder: Path, before: Sharing) {
+  restore_tree(folder, before) catch cause { fail NotRestored { sharing: before, cause } }
+}
+
+fn restore_tree(path: Path, before: Sharing) {
+  top = io.Folder.open_to_edit(path)
+
+  // Whoever may write beside the folder could have swapped it for a link to some other tree.
+  named = file_details.metadata(path, follow: false) else fail top.error("", :missing)
+  if not named.is_same_file(file_details.metadata_of(top)) { fail top.error("", :changed) }
+
+  // The contents come first, while the group can't yet put anything among them.
+  if before.mode & setgid != 0 {
+    for entry in top.walk(enter: _ => true) {
+      found = metadata_in(top, entry.name)
+      inherited = if found.kind is :folder { setgid } else { 0 }
+      share(top, entry.name, Sharing { group: before.group, mode: found.mode | inherited })
+    }
+
+    top.sync_tree()
+  }
+
+  share(top, "", before)
+  top.sync()
+}
+
+fn share(top: io.Folder, name: Str, wanted: Sharing) {
+  Sharing { group, mode } = wanted
+
+  // What's right is left alone, since a chmod by a user outside the group clears the setgid bit.
+  found = metadata_in(top, name)
+  if found.group != group { file_details.set_metadata(top, name, group: group) }
+  if found.mode != mode { file_details.set_metadata(top, name, mode: mode) }
+
+  // That's one way for a change to be ignored with no error, and some disks ignore them all.
+  kept = metadata_in(top, name)
+  if kept.group != group or kept.mode != mode { fail top.error(name, :denied) }
+}
+
+fn metadata_in(top: io.Folder, name: Str) -> Metadata {
+  file_details.metadata_in(top, name) else fail top.error(name, :missing)
+}
