@@ -52,10 +52,11 @@ The folder has to be new or empty, and appears whole or not at all.
 An empty folder keeps its group and its whole mode. If it has the setgid bit, everything that's saved
 in it gets its group too. The files' own modes come from your umask, so with 077 they're still private.
 
-The contest is put in the empty folder's place, and is then given that group and mode. If that fails,
-the run names them and exits with 1. The whole contest is then there, but the folder and its files may
-have your own group, and the folder a different mode, until you run `chgrp` and `chmod`. A run that's
-killed just then leaves the same.
+If you aren't in the folder's group, the run exits with 1 and leaves the folder as it was, unless
+you're root or the folder above passes that group on. Otherwise the contest is put in the folder's
+place, and is then given the group and the mode. If that fails, the run names them and exits with 1.
+The whole contest is then there, but it may have your own group, and the folder a different mode,
+until you run `chgrp` and `chmod`. A run that's killed just then leaves the same.
 
 Access lists and other extended attributes aren't kept, so set them again afterwards, or name a new
 folder inside the one that has them. Where there was an access list, the mode's group bits were the

@@ -12,7 +12,7 @@ import ./chart
 import ./contest { Contest, Request, StationCount }
 import ./faults { Counts, TooManyFaults }
 import ./key
-import ./sharing { NotRestored }
+import ./sharing { NotInGroup, NotRestored }
 import ./traffic { BandFull }
 
 // Generates the logs of an amateur radio contest, in a new or empty FOLDER.
@@ -72,6 +72,9 @@ fn save(folder: Path, made: Contest, start: Saturday) {
   }
 
   file_trees.save_tree_with(folder, options, (edit tree) => {
+    // This comes after the save's own checks, so that a folder that's in use is refused as such.
+    if before is some(kept) { sharing.check_group(folder, kept.group) }
+
     for id, station in made.book.stations {
       if not station.sends_log() { continue }
       text = cabrillo.log_text(station, made.book.logs[id], made.category, start)
@@ -126,6 +129,7 @@ fn main() -> u8 {
   claim never uses files except [
     io.is_same_file,
     sharing.of_folder,
+    sharing.check_group,
     sharing.restore,
     file_trees.save_tree_with,
     file_trees.TreeWriter.add_file,
@@ -144,6 +148,7 @@ fn main() -> u8 {
   save(options.folder.path(), made, options.date) catch e {
     why: Text = match e {
       IsCurrentFolder(_) => "name a folder other than the current one"
+      NotInGroup(foreign) => "its group can't be kept, since you aren't in group {foreign.group}"
       NotRestored(lost) => "the contest is there, but {lost.sharing} couldn't be kept: {lost.cause}"
       error.Error(failure) if failure.code == "exists" => "it has to be a new or empty folder"
       else => "{e}"

@@ -355,6 +355,21 @@ test "whichever call fails, the contest is whole or missing, and shared if the s
   if not has_failed { expect_shared_as_before(staff, 0o2770) }
 }
 
+test "a user outside the folder's group is refused, and the folder stays as it was"
+    with Fs, Disk, FileInfo, FileControl = FakeDisk.new(),
+      Process = FakeProcess { own_user: 7, own_group: 7, own_groups: [8] } {
+  mode = each(0o2770, 0o755)
+  make_empty_folder("out", mode, staff, user: 7)
+  Fs.user = 7
+  Fs.group = 7
+  expect save_small_contest("out") fails NotInGroup { group: staff }
+  expect group_and_mode("out") == (staff, mode)
+  expect io.list_names(".") == ["out"] and io.list_names("out").is_empty()
+
+  io.save("out/notes", "mine")
+  expect save_small_contest("out") fails error.Error { code: "exists", .. }
+}
+
 test "says so if the disk ignores the mode" with scenarios {
   with_tool(() => {
     main_host().run_function(() => make_empty_folder("out", 0o775))

@@ -2,7 +2,7 @@
 // and mode, so that a shared folder stays shared.
 import file_details
 import io
-import unix { Metadata }
+import unix { FileInfo, Metadata, Process }
 
 const setgid = 0o2000
 
@@ -16,6 +16,22 @@ pub Sharing is Shown {
 pub fn of_folder(path: Path) -> Sharing? {
   found = try file_details.metadata(path, follow: false)
   if found.kind is :folder { Sharing { group: found.group, mode: found.mode } } else { none }
+}
+
+// Nothing has changed.
+pub data NotInGroup { group: Int }
+
+// Fails if this user couldn't give a new folder at `path` the old one's group. That has to be known
+// before the old one is gone, since they couldn't put it back either. If it can't be told here,
+// `restore` finds out.
+pub fn check_group(path: Path, group: Int) {
+  :ok(groups) = Process.groups() else return
+  if Process.user() == 0 or Process.group() == group or groups.has(group) { return }
+
+  // Anyone's new folder gets the group of the one above, if that has the setgid bit.
+  :ok(parent) = FileInfo.open_parent(path, :read) else return
+  :ok(above) = FileInfo.stat_of(parent) else return
+  if above.mode & setgid == 0 or above.group != group { fail NotInGroup { group } }
 }
 
 // The contest has been saved whole, but its folder may not be shared as it was.
