@@ -383,6 +383,23 @@ test "says so if the disk ignores the mode" with scenarios {
   })
 }
 
+test "a refusal names the file that's in the way, and leaves it there" with scenarios {
+  (folder, obstacle) = each(
+    ("out", ".partial-tree-of-out"),
+    ("runs/one/", "runs/.partial-tree-of-one"),
+    ("taken", ".partial-tree-of-taken"),
+  )
+
+  with_tool(() => {
+    main_host().write_file(obstacle, "mine\n")
+    expect run_command("{folder} --stations 2") == refusal(
+      1,
+      "can't save \"{folder}\": \"{obstacle}\" is in the way, so move or remove that and try again",
+    )
+    expect read_file(obstacle) == "mine\n" and read_file("taken/notes") == "mine"
+  })
+}
+
 test "a run needn't be allowed to look at the current folder"
     with Fs, Disk, FileInfo, FileControl = FakeDisk.new() {
   io.make_folders("out")
