@@ -18,6 +18,7 @@
 12. Changing only `--mode` leaves a seed's stations and openings as they were, and the same stations send no log.
 13. Without `--mode`, or with `--mode mixed`, the files and the summary are byte for byte as they were before there was a `--mode`.
 14. A run that exits with 0 leaves an existing folder with the group and the mode that it had.
+15. The contest appears whole or not at all, and a refusal never names the wrong thing to remove.
 
 ## Other rules that a user would notice
 - Each fault is on a different contact, and a contact that's repeated has no other fault. So faults are refused if there are more `--not-in-log` than contacts between two stations that send logs, or more in all than contacts that are in a sent log and aren't with a unique. The message gives the first limit if that's passed, and the second if meeting the first wouldn't be enough.
@@ -38,7 +39,7 @@
 - The chart counts each contact once, logged or not, including dupes and uniques. It goes by the clock of the station whose call sorts first, but never by a unique's. Its number of stations includes the uniques and those with no log.
 - The folder can't be the current one, by any name, since it's replaced as a whole. Nor can it be a link, and its parent has to exist.
 - In an empty folder with the setgid bit, `logs` gets that bit too, as any new folder there would.
-- A run that's killed as it saves leaves `.partial-tree-of-FOLDER` beside the folder, until the next run to that folder removes it.
+- A run that's killed as it saves leaves `.partial-tree-of-FOLDER` beside the folder, until the next run to that folder removes it. A file or a link with that name refuses the run, and the message gives its path. That comes before any refusal for what the folder is or holds, unless it's the current one.
 - If the summary can't be printed, the exit code isn't 0, though the folder has been saved.
 
 The owner has settled these ten, which were open questions:

@@ -120,6 +120,24 @@ fn advice_on_faults(request: Request, excess: TooManyFaults) -> Text {
   if asked.total() - left_over > excess.room { "{advice}; and {in_all}" } else { advice }
 }
 
+fn advice_on_saving(folder: cli.File, failure: error.Error) -> Text {
+  if failure.code == "exists" { return "it has to be a new or empty folder" }
+  if obstacle(folder, failure) is some(path) {
+    return "\"{path}\" is in the way, so move or remove that and try again"
+  }
+
+  "{failure}"
+}
+
+// Returns the path of whatever has taken the name that a save needs for its unfinished files. The
+// failure has only the name, which is beside the folder.
+fn obstacle(folder: cli.File, failure: error.Error) -> Text? {
+  name = failure.subject
+  if failure.code != "denied" or name.has('/') or not file_trees.is_unfinished(name) { return none }
+  parent: Str = folder.setting().parent_folder()
+  if parent == "." { name } else { "{parent.trim_suffix("/")}/{name}" }
+}
+
 fn report_error(exit_code: u8, message: Str) -> u8 {
   io.report(exit_code, "contestgen: {system.unquoted_line(message)}")
 }
@@ -150,8 +168,8 @@ fn main() -> u8 {
       IsCurrentFolder(_) => "name a folder other than the current one"
       NotInGroup(foreign) => "its group can't be kept, since you aren't in group {foreign.group}"
       NotRestored(lost) => "the contest is there, but {lost.sharing} couldn't be kept: {lost.cause}"
-      error.Error(failure) if failure.code == "exists" => "it has to be a new or empty folder"
-      else => "{e}"
+      error.Error(failure) => advice_on_saving(options.folder, failure)
+      io.Error(failure) => "{failure}"
     }
 
     return report_error(1, "can't save \"{options.folder.text()}\": {why}")

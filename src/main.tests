@@ -400,6 +400,15 @@ test "a refusal names the file that's in the way, and leaves it there" with scen
   })
 }
 
+test "a folder that can't be written to is nothing to remove" with scenarios {
+  parent = each("locked", ".partial-tree-of-locked")
+  with_tool(() => {
+    main_host().run_function(() => make_empty_folder("./{parent}", each(0o555, 0)))
+    expect run_command("{parent}/out --stations 2")
+      == refusal(1, "can't save \"{parent}/out\": access is denied")
+  })
+}
+
 test "a run needn't be allowed to look at the current folder"
     with Fs, Disk, FileInfo, FileControl = FakeDisk.new() {
   io.make_folders("out")
