@@ -409,6 +409,23 @@ test "a folder that can't be written to is nothing to remove" with scenarios {
   })
 }
 
+const not_empty = "it has to be a new or empty folder"
+const not_yours = "it belongs to another user, so name a new folder or one of your own"
+const linked = "the name is a link, so name the folder itself"
+
+test "an empty folder that's refused is refused for the real reason" with scenarios {
+  (folder, reason) = each(("theirs", not_yours), ("link", linked))
+  with_tool(() => {
+    main_host().run_function(() => {
+      make_empty_folder("theirs", 0o777, user: 7)
+      make_empty_folder("mine", 0o755)
+      file_details.make_symlink("mine", "link")
+    })
+
+    expect run_command("{folder} --stations 2") == refusal(1, "can't save \"{folder}\": {reason}")
+  })
+}
+
 test "a run needn't be allowed to look at the current folder"
     with Fs, Disk, FileInfo, FileControl = FakeDisk.new() {
   io.make_folders("out")
