@@ -426,6 +426,49 @@ test "an empty folder that's refused is refused for the real reason" with scenar
   })
 }
 
+type Occupant = nothing | file | empty_folder | folder_with_file | folder_with_hidden_folder
+
+test "whatever has the folder's name, a refusal gives the reason, and changes nothing"
+    with scenarios {
+  occupant = each(Occupant.all)
+  (is_yours, is_linked, ending) = (each(true, false), each(true, false), each("", "/"))
+  reason: Str? = match occupant {
+    _ if is_linked => linked
+    :nothing => none
+    :empty_folder => if is_yours { none } else { not_yours }
+    :file | :folder_with_file | :folder_with_hidden_folder => not_empty
+  }
+
+  with_tool(() => {
+    main_host().run_function(() => {
+      match occupant {
+        :nothing => {}
+        :file => io.save("place", "mine")
+        :empty_folder => io.make_folders("place")
+        :folder_with_file => io.rename("taken", "place")
+        :folder_with_hidden_folder => io.make_folders("place/.hidden")
+      }
+
+      if not is_yours and occupant != :nothing { file_details.chown("place", 7, none) }
+      if is_linked { file_details.make_symlink("place", "link") }
+    })
+
+    folder = if is_linked { "link{ending}" } else { "place{ending}" }
+    before = all_names()
+    outcome = run_command("{folder} --stations 2")
+    if reason is some(why) {
+      expect outcome == refusal(1, "can't save \"{folder}\": {why}")
+      expect all_names() == before
+    } else {
+      expect outcome.exit_code == 0 and read_file("place/key.csv") == key_header
+    }
+  })
+}
+
+fn all_names() -> List<Text> {
+  main_host().run_function(() => io.walk(".", _ => true).map(entry => entry.name))
+}
+
 test "a run needn't be allowed to look at the current folder"
     with Fs, Disk, FileInfo, FileControl = FakeDisk.new() {
   io.make_folders("out")
