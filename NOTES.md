@@ -37,7 +37,8 @@
 - A unique's time and band come from the openings. It works the station that last held a frequency on that band, on that frequency and mode, among those that send a log and have made no true contact elsewhere since. Failing that, it works one that answered a call there. Failing that too, it works any station that sends a log, on that station's last frequency on the band, or else a new one.
 - Uniques never crowd a band. Faults don't move them, but `--no-log` may change whom they work. A station that works a unique holds a frequency, so a dupe may come then.
 - The chart counts each contact once, logged or not, including dupes and uniques. It goes by the clock of the station whose call sorts first, but never by a unique's. Its number of stations includes the uniques and those with no log.
-- The folder can't be the current one, by any name, since it's replaced as a whole. Nor can it be a link, and its parent has to exist.
+- The folder can't be the current one, by any name, since it's replaced as a whole. Its parent has to exist.
+- A link is refused as a link, whatever it leads to, unless that's the current folder. Another user's folder is refused as theirs, unless it can be seen to have something in it.
 - In an empty folder with the setgid bit, `logs` gets that bit too, as any new folder there would.
 - A run that's killed as it saves leaves `.partial-tree-of-FOLDER` beside the folder, until the next run to that folder removes it. A file or a link with that name refuses the run, and the message gives its path. That comes before any refusal for what the folder is or holds, unless it's the current one.
 - If the summary can't be printed, the exit code isn't 0, though the folder has been saved.

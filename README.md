@@ -29,7 +29,8 @@ It exits with 2 if the options ask for something impossible, and with 1 if it ca
 of 10,000 stations and 1.5 million contacts takes about 4 seconds and 530 MB of memory.
 
 ## What it writes
-The folder has to be new or empty, and appears whole or not at all.
+The folder has to be new or empty, and the contest appears in it whole or not at all. An empty folder
+has to be your own, whatever its mode, and even if you're root. Its name can't be a link.
 
 - **logs/CALL.log** is each log that's sent, in Cabrillo 3.0. Its `CATEGORY-MODE` is `CW`, `SSB` or
   `MIXED`.

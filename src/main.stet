@@ -1,10 +1,12 @@
 // The command, which reads the options and saves the contest in a new folder.
 import cli
 import error
+import file_details
 import file_trees
 import io
 import system
 import time
+import unix { Process }
 import ./bands { ModeCategory }
 import ./cabrillo
 import ./calendar { Saturday }
@@ -121,12 +123,32 @@ fn advice_on_faults(request: Request, excess: TooManyFaults) -> Text {
 }
 
 fn advice_on_saving(folder: cli.File, failure: error.Error) -> Text {
-  if failure.code == "exists" { return "it has to be a new or empty folder" }
+  if failure.code == "exists" {
+    return why_not_replaced(folder.path()) catch e { "{e}" }
+  }
+
   if obstacle(folder, failure) is some(path) {
     return "\"{path}\" is in the way, so move or remove that and try again"
   }
 
   "{failure}"
+}
+
+// The save has just one code for everything that it won't replace.
+fn why_not_replaced(folder: Path) -> Text {
+  if file_details.metadata(folder, follow: false) is some(found) {
+    if found.kind is :link { return "the name is a link, so name the folder itself" }
+    if found.kind is :folder and found.user != Process.user() and not shows_contents(folder) {
+      return "it belongs to another user, so name a new folder or one of your own"
+    }
+  }
+
+  "it has to be a new or empty folder"
+}
+
+fn shows_contents(folder: Path) -> Bool {
+  names = io.list_names(folder) catch io.Error { reason: :denied, .. } { return false }
+  not names.is_empty()
 }
 
 // Returns the path of whatever has taken the name that a save needs for its unfinished files. The
@@ -146,6 +168,7 @@ fn main() -> u8 {
   // The limits let it read the current folder, but all that it asks is which folder that is.
   claim never uses files except [
     io.is_same_file,
+    why_not_replaced,
     sharing.of_folder,
     sharing.check_group,
     sharing.restore,

@@ -1,10 +1,9 @@
 // These tests run the real main on a simulated machine.
-import file_details
 import server/scenarios {
   CommandResult, check_all_or_nothing, check_concurrent, main_host, read_file, run_command,
 }
 import system { FakeDisk }
-import unix { FakeProcess, Process }
+import unix { FakeProcess }
 
 fn with_tool(scene: fn()) {
   scenarios.run(main, autostart: false, files: [("taken/notes", "mine")], scene)
@@ -463,6 +462,15 @@ test "whatever has the folder's name, a refusal gives the reason, and changes no
       expect outcome.exit_code == 0 and read_file("place/key.csv") == key_header
     }
   })
+}
+
+test "another user's folder is refused as theirs if it can't be looked into"
+    with Fs, Disk, FileInfo, FileControl = FakeDisk.new(), Process = FakeProcess.new() {
+  make_empty_folder("out", 0o700, user: 7)
+  io.save("out/notes", "theirs")
+  expect why_not_replaced("out") == not_empty
+  Fs.list.answer_next(:failed(:denied))
+  expect why_not_replaced("out") == not_yours
 }
 
 fn all_names() -> List<Text> {
