@@ -34,8 +34,9 @@
 - Each station's clock is fast by a fixed amount under a minute. Logs are in order of time, and inside the contest.
 - A station with no contacts still sends a log, unless `--no-log` draws it.
 - `--no-log` goes by how active a station tends to be, which also sets its power category, and not by its number of contacts. A higher `--no-log` keeps the stations that a lower one drew.
-- A unique's time and band come from the openings. It works the station that last held a frequency on that band, on that frequency and mode, among those that send a log and have made no true contact elsewhere since. Failing that, it works one that answered a call there. Failing that too, it works any station that sends a log, on that station's last frequency on the band, or else a new one.
-- Uniques never crowd a band. Faults don't move them, but `--no-log` may change whom they work. A station that works a unique holds a frequency, so a dupe may come then.
+- In choosing whom a unique works, contacts with other uniques don't count. They neither bring a station to a band nor take it off one. So a station is where its latest true contact with a station other than a unique left it: on that band, and either holding the frequency or having answered a call.
+- A unique's time and band come from the openings. Of the stations that send a log and are on that band, it works the latest to be holding a frequency, on that frequency and mode. Failing that, it works the latest to have answered a call. Failing that too, it works any station that sends a log, on that station's last frequency on the band, even if that was with a unique, or else a new one.
+- Uniques never crowd a band. Faults don't move them, but `--no-log` may change whom they work. In timing a dupe, a station that works a unique does count as holding a frequency, so a dupe may come then.
 - The chart counts each contact once, logged or not, including dupes and uniques. It goes by the clock of the station whose call sorts first, but never by a unique's. Its number of stations includes the uniques and those with no log.
 - The folder can't be the current one, by any name, since it's replaced as a whole. Its parent has to exist.
 - A link is refused as a link, whatever it leads to, unless that's the current folder. Another user's folder is refused as theirs, unless it can be seen to have something in it.

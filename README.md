@@ -110,6 +110,7 @@ hadn't, the run would stop with a panic and save nothing.
 - That a mixed contest's files and summary are byte for byte as they were before `--mode`.
 - That openings are smooth, and that rates are in proportion to them, in contests without dupes.
 - That the less active are likelier to send no log, and that a unique takes its station's frequency.
+- Whom a unique works, against a slow model in which contacts with other uniques don't count.
 - That `--no-log` alone leaves the sent logs byte for byte as they were.
 - That a serial that's sent again is logged correctly, with the one exception in NOTES.md.
 - The chart, whose bars and lines are read back and compared with the logs and the openings.

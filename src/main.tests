@@ -133,6 +133,18 @@ test "a unique is in a log and in the chart, but not in the summary's contacts" 
   })
 }
 
+test "a station stays on its band while it works a unique on another" with scenarios {
+  with_tool(() => {
+    expect run_command("out --stations 3 --contacts 2 --uniques 8").stdout
+      == "3 logs, 2 contacts, 0 dupes, 0 misheard calls, 0 wrong serials, 8 uniques\n"
+    expect (read_file("out/logs/G4NR.log") else "").contains(
+      "QSO: 28525 PH 2027-01-09 1353 G4NR          59  002    OH2HLX        59  002\n"
+        + "QSO: 21196 PH 2027-01-09 1602 G4NR          59  003    DL1PS         59  001\n"
+        + "QSO: 28525 PH 2027-01-10 1157 G4NR          59  004    DK6ORN        59  001\n"
+    )
+  })
+}
+
 test "the key lists the line that remains of a contact that's not in log" with scenarios {
   with_tool(() => {
     expect run_command("out --stations 2 --not-in-log 1").stdout

@@ -130,7 +130,8 @@ fn arrange(
 data Place { band: Band, is_runner: Bool }
 data Spot { channel: Channel, kilohertz: Int }
 
-// Where stations have made their contacts so far.
+// Where stations have made their contacts so far. One with a unique moves nobody, and changing that
+// would change the files that a seed gives.
 type Sightings {
   places: Map<Size, Place> = Map(),          // Where each station made its latest.
   arrivals: Map<Place, List<Size>> = Map(),  // In order of time. Some may have left since.

@@ -44,6 +44,7 @@ test "failing that, it works a station that answered a call there" (seed: u64) {
   expect answer_to([contact_at(30, 14030, 4, 2)], seed) == (2, 14030)
 }
 
+// If working a unique brought a station to the band, the first one's would get all of the others.
 test "on an empty band it works any station that sends a log, on the frequency that it had" {
   contacts = [contact_at(10, 14010, 0, 4), contact_at(20, 7010, 0, 5)]
   slots = List.filled_by(100, at => Slot { second: 100 + at, band: :m20 })
@@ -52,6 +53,52 @@ test "on an empty band it works any station that sends a log, on the frequency t
   )
   expect answers.map(answer => answer.0).sorted() == [0, 1, 2, 3]
   expect answers.has((0, 14010))
+}
+
+test "working a unique takes no station off its band" (seed: u64) {
+  // Only station 0 is on 20m, and the uniques on 40m call it among the others.
+  slots = List.filled_by(100, at => Slot { second: 100 + at, band: [Band.m40, :m20][at % 2] })
+  made = arrange(field(100), [contact_at(10, 14010, 0, 4)], slots, :mixed, seed)
+  expect made.all(contact => contact.channel.band is :m40 or contact.runner == 0)
+}
+
+type Instant = Int where 0 <= it < 12
+type Entrant = Int where 0 <= it < 6
+data Sample { second: Instant, is_on_20m: Bool, runner: Entrant, caller: Entrant }
+
+// A slow reading of the rule in NOTES.md. It's never told of another unique, so none can count.
+// Returns none if no station that sends a log is on the band.
+fn expected_answer(contacts: [Contact], slot: Slot) -> (Size, Int)? {
+  so_far = contacts.filter(contact => contact.second <= slot.second)
+  for wants_runner in [true, false] {
+    for at, contact in reverse so_far {
+      id = if wants_runner { contact.runner } else { contact.caller }
+      is_latest = not so_far[at + 1..].any(later => later.runner == id or later.caller == id)
+      if id < 4 and is_latest and contact.channel.band == slot.band {
+        return (id, contact.kilohertz)
+      }
+    }
+  }
+
+  none
+}
+
+test "whom a unique works goes by the entrants' contacts alone" (samples: List<Sample>, seed: u64) {
+  var contacts = List<Contact>()
+  for at, sample in samples.sorted_by(sample => sample.second) {
+    if sample.runner == sample.caller { continue }
+    kilohertz = (if sample.is_on_20m { 14001 } else { 7001 }) + at % 40
+    contacts.push(contact_at(sample.second, kilohertz, sample.runner, sample.caller))
+  }
+
+  // Nobody is ever on 10m, so its uniques call stations from the other two bands.
+  bands = [Band.m10, :m20, :m10, :m40]
+  slots = List.filled_by(48, at => Slot { second: at / 4, band: bands[at % 4] })
+  for at, made in arrange(field(48), contacts, slots, :mixed, seed) {
+    if expected_answer(contacts, slots[at]) is some(answer) {
+      expect (made.runner, made.kilohertz) == answer
+    }
+  }
 }
 
 test "a station that's new to the band comes to it on the contest's mode" (seed: u64) {
