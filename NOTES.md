@@ -1,7 +1,7 @@
 # Notes
 
 ## Open questions about the spec
-- **How many contacts should a small CW or phone contest have by default?** The ticket doesn't say. With one mode, two stations can only work each other once on a band, so a band holds half as many, and the mixed contest's default would be refused for some seeds. Here the default still always fits: it's 150 × stations, or stations × (stations − 1) / 2 if that's fewer. So up to 300 stations it's lower than in a mixed contest, and 100 stations get 4,950 contacts and not 9,900. `--contacts 9900` asks for more.
+None.
 
 ## Rules that must always hold
 1. When both stations send logs, their contact is in both, with the same band and mode, at times within one minute of each other, unless the key lists it as `not_in_log`, and then it's in exactly one.
@@ -10,7 +10,7 @@
 4. The logs that are sent have the faults that I asked for, and no accidental ones.
 5. A misheard call differs from the true call by exactly one character.
 6. Bands open and fade smoothly, and contact rates follow them.
-7. The same seed and options give the same files.
+7. The same seed and options give the same logs, key, chart and summary, byte for byte, and a new version of the program doesn't change them.
 8. No two stations share a call, and at least one sends a log.
 9. A unique makes exactly one contact, which is with a station that sends a log and has no fault.
 10. Apart from adding uniques, `--no-log`, `--uniques` and `--not-in-log` leave a seed's stations, openings and true contacts as they were. Only the seed, `--stations` and `--no-log` decide who sends no log.
@@ -44,7 +44,7 @@
 - A run that's killed as it saves leaves `.partial-tree-of-FOLDER` beside the folder, until the next run to that folder removes it. A file or a link with that name refuses the run, and the message gives its path. That comes before any refusal for what the folder is or holds, unless it's the current one.
 - If the summary can't be printed, the exit code isn't 0, though the folder has been saved.
 
-The owner has settled these ten, which were open questions:
+The owner has settled these eleven, which were open questions:
 - Dupes needn't follow the openings. One comes at any later run, so they lean toward the end.
 - A dupe may be in the same minute as its first contact.
 - A crowded band refuses the run, so near the limit that depends on the seed.
@@ -55,3 +55,4 @@ The owner has settled these ten, which were open questions:
 - A misheard call has one character replaced, and never one dropped or added.
 - A dupe is the same call on the same band and mode as an earlier line of the log.
 - The contact after a not-in-log may have a fault of its own. If both of its stations are repeating a serial, one of those may be logged wrongly or not at all, and the key lists that as usual.
+- With one mode, the default number of contacts is 150 × stations, or stations × (stations − 1) / 2 if that's fewer.

@@ -102,12 +102,14 @@ fills in the key's `logged`, `correct`, `repeats` and `checkable`. Nor do the pr
 ends, or that it can't panic or run out of memory.
 
 **Checked on every run:** the key has exactly as many faults of each kind as were asked for. If it
-hadn't, the run would stop with a panic and save nothing.
+hadn't, the run would stop with a panic and save nothing. An empty folder's group and mode are read
+back once they've been set, and the run exits with 1 if they aren't as they were.
 
 **Only tested:**
 - The text of the logs and the key, which separate checkers read back and cross-check.
 - That a line's report and frequency suit its mode, and that a log's header has the contest's mode.
-- That a mixed contest's files and summary are byte for byte as they were before `--mode`.
+- That a mixed contest's files and summary are byte for byte as they were before `--mode`, and that
+  a CW or a phone contest's haven't changed since.
 - That openings are smooth, and that rates are in proportion to them, in contests without dupes.
 - That the less active are likelier to send no log, and that a unique takes its station's frequency.
 - Whom a unique works, against a slow model in which contacts with other uniques don't count.
@@ -116,5 +118,7 @@ hadn't, the run would stop with a panic and save nothing.
 - The chart, whose bars and lines are read back and compared with the logs and the openings.
 - That a wrong serial has one wrong digit, and that a mistake suits its mode.
 - The options, the summary, the refusals' words, the key rows above, and that a seed gives the same files.
-- Saving through crashes, disk faults and two runs at once, and refusing the current folder.
+- Saving through crashes, disk faults and two runs at once.
+- Refusing the current folder, a link or another user's folder, and naming what's in a save's way.
+- What a shared folder passes on to its contents. A user who's outside its group is only simulated.
 - That a fault takes no more time in a long log than in a short one.

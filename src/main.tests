@@ -235,6 +235,7 @@ test "the mode may be in either case, and goes with the other options" with scen
       "--mode CW --stations 2 --contacts 1 --dupes 1",
       "2 logs, 1 contact, 1 dupe, 0 misheard calls, 0 wrong serials",
     ),
+    ("--mode cw", "100 logs, 4,950 contacts, 0 dupes, 0 misheard calls, 0 wrong serials"),
     ("--mode mixed", "100 logs, 9,900 contacts, 0 dupes, 0 misheard calls, 0 wrong serials"),
     ("--mode Mixed --stations 2", "2 logs, 2 contacts, 0 dupes, 0 misheard calls, 0 wrong serials"),
   )
@@ -489,6 +490,20 @@ fn all_names() -> List<Text> {
   main_host().run_function(() => io.walk(".", _ => true).map(entry => entry.name))
 }
 
+test "a second run leaves the first one's contest alone" with scenarios {
+  with_tool(() => {
+    main_host().run_function(() => io.make_folders("runs"))
+    expect run_command("runs/two --stations 2") == CommandResult {
+      stdout: "2 logs, 2 contacts, 0 dupes, 0 misheard calls, 0 wrong serials\n",
+    }
+
+    first = read_file("runs/two/rates.svg")
+    expect run_command("runs/two --stations 2 --seed {each(1, 2)}")
+      == refusal(1, "can't save \"runs/two\": {not_empty}")
+    expect read_file("runs/two/rates.svg") == first
+  })
+}
+
 test "a run needn't be allowed to look at the current folder"
     with Fs, Disk, FileInfo, FileControl = FakeDisk.new() {
   io.make_folders("out")
@@ -519,6 +534,20 @@ test "whatever fails, the folder is whole or missing" with scenarios {
 
 test "two runs never mix their files in one folder" with scenarios {
   with_tool(() => {
+    check_concurrent("out --stations 2", "out --stations 2 --seed 2", busy: ["busy"])
+  })
+}
+
+test "whatever fails, a shared folder is whole or empty" with scenarios {
+  with_tool(() => {
+    main_host().run_function(() => make_empty_folder("out", 0o2770, staff))
+    check_all_or_nothing("out --stations 2")
+  })
+}
+
+test "two runs never mix their files in a shared folder" with scenarios {
+  with_tool(() => {
+    main_host().run_function(() => make_empty_folder("out", 0o2770, staff))
     check_concurrent("out --stations 2", "out --stations 2 --seed 2", busy: ["busy"])
   })
 }
