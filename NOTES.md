@@ -42,6 +42,7 @@ None.
 - A link is refused as a link, whatever it leads to, unless that's the current folder. Another user's folder is refused as theirs, unless it can be seen to have something in it.
 - In an empty folder with the setgid bit, `logs` gets that bit too, as any new folder there would.
 - A run that's killed as it saves leaves `.partial-tree-of-FOLDER` beside the folder, until the next run to that folder removes it. A file or a link with that name refuses the run, and the message gives its path. That comes before any refusal for what the folder is or holds, unless it's the current one.
+- To learn whether a folder's group can be kept, a run makes an empty file beside it for a moment. If it's killed just then, that hidden file stays until the next run that has to ask.
 - If the summary can't be printed, the exit code isn't 0, though the folder has been saved.
 
 The owner has settled these eleven, which were open questions:

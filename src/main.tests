@@ -369,7 +369,7 @@ test "whichever call fails, the contest is whole or missing, and shared if the s
 
 test "a user outside the folder's group is refused, and the folder stays as it was"
     with Fs, Disk, FileInfo, FileControl = FakeDisk.new(),
-      Process = FakeProcess { own_user: 7, own_group: 7, own_groups: [8] } {
+      Process = FakeProcess { own_user: 7, own_group: 7 } {
   mode = each(0o2770, 0o755)
   make_empty_folder("out", mode, staff, user: 7)
   Fs.user = 7

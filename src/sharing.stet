@@ -2,7 +2,8 @@
 // and mode, so that a shared folder stays shared.
 import file_details
 import io
-import unix { FileInfo, Metadata, Process }
+import system { Disk }
+import unix { FileControl, FileInfo, Metadata, Process }
 
 const setgid = 0o2000
 
@@ -22,16 +23,16 @@ pub fn of_folder(path: Path) -> Sharing? {
 pub data NotInGroup { group: Int }
 
 // Fails if this user couldn't give a new folder at `path` the old one's group. That has to be known
-// before the old one is gone, since they couldn't put it back either. If it can't be told here,
-// `restore` finds out.
+// before the old one is gone, since they couldn't put it back either. So it's tried on an empty
+// file beside the folder. If it can't be tried, `restore` finds out.
 pub fn check_group(path: Path, group: Int) {
-  :ok(groups) = Process.groups() else return
-  if Process.user() == 0 or Process.group() == group or groups.has(group) { return }
-
-  // Anyone's new folder gets the group of the one above, if that has the setgid bit.
-  :ok(parent) = FileInfo.open_parent(path, :read) else return
-  :ok(above) = FileInfo.stat_of(parent) else return
-  if above.mode & setgid == 0 or above.group != group { fail NotInGroup { group } }
+  if group == Process.group() { return }
+  name = path.name() else return
+  :ok(parent) = FileInfo.open_parent(path, :manage) else return
+  :ok(trial) = Disk.draft(parent, name.bytes, :nothing, 0o600) else return
+  answer = FileControl.chown_in(trial, [], none, group)
+  _ = Disk.unlink(trial)  // If it stays, the next trial removes it.
+  if answer is :failed(:denied) { fail NotInGroup { group } }
 }
 
 // The contest has been saved whole, but its folder may not be shared as it was.

@@ -27,6 +27,7 @@ for mask in 022 002 077; do
     [ "$(rights out)" = "$group $mode" ]
     [ "$(rights_inside out)" = "$(rights_inside model/new)" ]
     rm -r out model
+    [ -z "$(ls -A)" ]
   done
 done
 
