@@ -170,6 +170,10 @@ test "the summary ends with what's incomplete, if anything is" with scenarios {
       "--stations 2 --no-log 0 --uniques 0 --not-in-log 0",
       "2 logs, 2 contacts, 0 dupes, 0 misheard calls, 0 wrong serials",
     ),
+    (
+      "--stations 3 --contacts 0 --uniques 1",
+      "3 logs, 0 contacts, 0 dupes, 0 misheard calls, 0 wrong serials, 1 unique",
+    ),
   )
 
   with_tool(() => {
@@ -525,6 +529,34 @@ test "refuses a contest that can't be held" with scenarios {
       "20m can't hold its share of 99 contacts without duplicates, so raise --stations or lower "
         + "--contacts",
     )
+  })
+}
+
+test "a refused run leaves no folder behind" with scenarios {
+  (arguments, exit_code, reason) = each(
+    ("out --date 2027-01-08", 2, "has to be a Saturday"),
+    ("out --stations 1", 2, "at least 2"),
+    ("out --stations 2 --contacts 13", 2, "can't hold its share of 13 contacts"),
+    ("out --seed 3 --stations 3 --no-log 1 --not-in-log 3 --dupes 5", 2, "at most 6 in all, not 8"),
+    (". --stations 2", 1, "name a folder other than the current one"),
+    ("runs/one --stations 2", 1, "can't save \"runs/one\": no such file or folder"),
+  )
+
+  with_tool(() => {
+    before = all_names()
+    outcome = run_command(arguments)
+    expect outcome.exit_code == exit_code and outcome.stdout == ""
+    expect outcome.stderr.contains(reason)
+    expect all_names() == before
+  })
+}
+
+test "another user's private folder of unfinished files only says that it's busy" with scenarios {
+  with_tool(() => {
+    main_host().run_function(() => make_empty_folder(".partial-tree-of-out", 0o700, user: 7))
+    before = all_names()
+    expect run_command("out --stations 2") == refusal(1, "can't save \"out\": it's busy")
+    expect all_names() == before
   })
 }
 
