@@ -1,6 +1,5 @@
 // The command. It reads the options, has the contest generated and saved, and reports how it went.
 import cli
-import error
 import file_trees
 import io
 import system
@@ -10,7 +9,7 @@ import ./calendar { Saturday }
 import ./contest { Request, StationCount }
 import ./faults { Counts, TooManyFaults }
 import ./saving
-import ./sharing { NotInGroup, NotRestored }
+import ./sharing
 import ./traffic { BandFull }
 
 // Generates the logs of an amateur radio contest, in a new or empty FOLDER.
@@ -107,16 +106,8 @@ fn main() -> u8 {
     })
   }
 
-  saving.save(options.folder.path(), made, options.date) catch e {
-    why: Text = match e {
-      saving.IsCurrentFolder(_) => "name a folder other than the current one"
-      NotInGroup(foreign) => "its group can't be kept, since you aren't in group {foreign.group}"
-      NotRestored(lost) => "the contest is there, but {lost.sharing} couldn't be kept: {lost.cause}"
-      error.Error(failure) => saving.advice_on_saving(options.folder, failure)
-      io.Error(failure) => "{failure}"
-    }
-
-    return report_error(1, "can't save \"{options.folder.text()}\": {why}")
+  saving.save(options.folder, made, options.date) catch e {
+    return report_error(1, "can't save \"{options.folder.text()}\": {e.reason()}")
   }
 
   Console.print(summary(request))

@@ -32,7 +32,7 @@ fn group_and_mode(path: Path) -> (Int, Int) {
 
 fn save_small_contest(folder: Path) {
   made = contest.generate(Request { seed: 1, stations: 2, contacts: 2, faults: Counts {} })
-  save(folder, made, time.Date { year: 2027, month: 1, day: 9 })
+  replace_folder(folder, made, time.Date { year: 2027, month: 1, day: 9 })
 }
 
 // Takes the group and the mode that `out` had before the save.
@@ -128,9 +128,9 @@ test "another user's folder is refused as theirs if it can't be looked into"
     with Fs, Disk, FileInfo, FileControl = FakeDisk.new(), Process = FakeProcess.new() {
   make_empty_folder("out", 0o700, user: 7)
   io.save("out/notes", "theirs")
-  expect why_not_replaced("out") == not_empty
+  expect why_not_replaced("out").reason() == not_empty
   Fs.list.answer_next(:failed(:denied))
-  expect why_not_replaced("out") == not_yours
+  expect why_not_replaced("out").reason() == not_yours
 }
 
 test "a run needn't be allowed to look at the current folder"
@@ -214,7 +214,7 @@ test "a user outside the folder's group is refused, and the folder stays as it w
   make_empty_folder("out", mode, staff, user: 7)
   Fs.user = 7
   Fs.group = 7
-  expect save_small_contest("out") fails sharing.NotInGroup { group: staff }
+  expect save_small_contest("out") fails NotInGroup { group: staff }
   expect group_and_mode("out") == (staff, mode)
   expect io.list_names(".") == ["out"] and io.list_names("out").is_empty()
 
