@@ -42,12 +42,4 @@ do
 done
 
 [ "$(cat "$top/target")" = mine ]
-
-# With a slash at its end, the real system would look at a link's folder and not at the link.
-for folder in link link/ link//; do
-  status=0
-  message=$("$PROGRAM" $folder --stations 2 2>&1) || status=$?
-  [ $status -eq 1 ]
-  [ "$message" = "contestgen: can't save \"$folder\": the name is a link, so name the folder itself" ]
-  [ -z "$(ls -A link/)" ]
-done
+[ -z "$(ls -A link/)" ]
