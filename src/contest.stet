@@ -70,6 +70,37 @@ pub fn usual_contact_count(station_count: StationCount, category: ModeCategory) 
   Size(min(i128(station_count) * usual_log_size / 2, room))
 }
 
+// Each stage has its own seed, so that an option disturbs only the stages that depend on it.
+data Seeds {
+  openings: u64,
+  entrants: u64,
+  entrants_slots: u64,
+  entrants_contacts: u64,
+  faults: u64,
+  no_log: u64,
+  uniques: u64,
+  uniques_slots: u64,
+  uniques_contacts: u64,
+}
+
+// Careful: the order of these draws fixes every seed's files, which mustn't change (rule 7 in
+// NOTES.md). So a new stage draws last, wherever it runs. That's why the faults draw fifth, though
+// they run last: the four stages below them were added later.
+fn Seeds.new(seed: u64) -> Seeds {
+  var rng = random.new(seed)
+  Seeds {
+    openings: rng.next(),
+    entrants: rng.next(),
+    entrants_slots: rng.next(),
+    entrants_contacts: rng.next(),
+    faults: rng.next(),
+    no_log: rng.next(),
+    uniques: rng.next(),
+    uniques_slots: rng.next(),
+    uniques_contacts: rng.next(),
+  }
+}
+
 pub fn generate(request: Request) -> Contest {
   // Where every log is sent, faults are refused only if there are more of them than contacts.
   spec wanted = request.faults.duplicates
@@ -118,30 +149,29 @@ pub fn generate(request: Request) -> Contest {
     is_as_requested(result.book, result.findings, request.faults)
   }
 
-  // Each stage has its own seed, so that changing one option disturbs no earlier stage.
-  var seeds = random.new(request.seed)
-  openings = Openings.new(seeds.next())
-  entrants = stations.enter(request.stations, seeds.next())
-  room = traffic.room_on_a_band(request.stations, request.category)
-  slots = traffic.draw(openings, request.contacts, room, seeds.next())
-  arranged = contacts.arrange(entrants, openings, slots, request.category, seeds.next())
-  spec between_entrants = arranged
-  fault_seed = seeds.next()
-  field = stations.withhold_logs(entrants, request.no_log, seeds.next())
-  everyone = stations.add_uniques(field, request.uniques, seeds.next())
+  seeds = Seeds.new(request.seed)
+  category = request.category
+  openings = Openings.new(seeds.openings)
+  entrants = stations.enter(request.stations, seeds.entrants)
+  room = traffic.room_on_a_band(request.stations, category)
+  slots = traffic.draw(openings, request.contacts, room, seeds.entrants_slots)
+  var true_contacts = contacts.arrange(entrants, openings, slots, category, seeds.entrants_contacts)
+  spec entrants_contacts = true_contacts  // The uniques' are added below.
+  field = stations.withhold_logs(entrants, request.no_log, seeds.no_log)
+  everyone = stations.add_uniques(field, request.uniques, seeds.uniques)
 
   // A unique can't make a dupe, so any band has room for them all.
-  unique_slots = traffic.draw(openings, request.uniques, request.uniques, seeds.next())
+  uniques_slots = traffic.draw(openings, request.uniques, request.uniques, seeds.uniques_slots)
   true_contacts =
-    uniques.add_contacts(everyone, arranged, unique_slots, request.category, seeds.next())
+    uniques.add_contacts(everyone, true_contacts, uniques_slots, category, seeds.uniques_contacts)
   prove if request.no_log == 0 {
-    every contact in between_entrants {
+    every contact in entrants_contacts {
       rules.are_senders(everyone, contact.runner, contact.caller)
     }
   }
 
-  proof all_have_room(everyone, between_entrants)
-  book = faults.log_with_faults(everyone, true_contacts, request.faults, fault_seed)
+  proof all_have_room(everyone, entrants_contacts)
+  book = faults.log_with_faults(everyone, true_contacts, request.faults, seeds.faults)
 
   findings = List.filled_by(book.logs.size, id => key.findings_in(book, id))
   if not is_as_requested(book, findings, request.faults) {
@@ -150,16 +180,16 @@ pub fn generate(request: Request) -> Contest {
 
   proof dupes_use_open_bands(book, true_contacts, openings)
   proof dupes_stay_in_band(book, true_contacts)
-  proof dupes_keep_their_mode(book, true_contacts, request.category)
+  proof dupes_keep_their_mode(book, true_contacts, category)
   proof uniques_are_logged_once(book, true_contacts)
   proof key.missing_lines_are_listed(book, findings)
   Contest {
-    category: request.category,
+    category,
     openings,
     book,
     findings,
     true_contacts: proof_only(true_contacts),
-    entrants_contacts: proof_only(between_entrants),
+    entrants_contacts: proof_only(entrants_contacts),
   }
 }
 
@@ -173,32 +203,39 @@ pub proof fn faults_change_nothing_else(request: Request, other_faults: Counts) 
   }
 }
 
-// Whatever is asked for, a seed has the same entrants and openings, and on the same modes it has
-// the same contacts between entrants. Nothing but their number decides which of them send no log.
-pub proof fn incomplete_logs_change_nothing_else(request: Request, changed: Request) {
+// Each of the next four names what a seed fixes, so long as the options in its `require` lines stay
+// the same. Only the last needs the same mode, so the mode changes no station and no opening.
+pub proof fn seed_fixes_entrants_and_openings(request: Request, changed: Request) {
   require changed.seed == request.seed, changed.stations == request.stations
-  require changed.contacts == request.contacts
   claim if generate(request) returns one and generate(changed) returns other {
-    one.openings == other.openings
-      and (one.entrants_contacts == other.entrants_contacts or changed.category != request.category)
-      and every id in 0..Int(request.stations) {
-        (was, now) = (one.book.stations[id], other.book.stations[id])
-        Station { ..now, role: was.role } == was
-          and (now.role == was.role or changed.no_log != request.no_log)
-      }
+    one.openings == other.openings and every id in 0..Int(request.stations) {
+      (was, now) = (one.book.stations[id], other.book.stations[id])
+      Station { ..now, role: :sends_log } == Station { ..was, role: :sends_log }
+    }
   }
 }
 
-// The mode leaves a seed's stations and openings as they were, and the same stations send no log.
-// That holds for any number of contacts, since the default number depends on the mode.
-pub proof fn mode_changes_no_station(
-  request: Request,
-  category: ModeCategory,
-  contact_count: Size,
-) {
-  claim if generate(request) returns one
-      and generate(Request { ..request, category, contacts: contact_count }) returns other {
-    one.book.stations == other.book.stations and one.openings == other.openings
+pub proof fn seed_fixes_who_sends_no_log(request: Request, changed: Request) {
+  require changed.seed == request.seed, changed.stations == request.stations
+  require changed.no_log == request.no_log
+  claim if generate(request) returns one and generate(changed) returns other {
+    every id in 0..Int(request.stations) { one.book.stations[id] == other.book.stations[id] }
+  }
+}
+
+pub proof fn seed_fixes_who_the_uniques_are(request: Request, changed: Request) {
+  require changed.seed == request.seed, changed.stations == request.stations
+  require changed.no_log == request.no_log, changed.uniques == request.uniques
+  claim if generate(request) returns one and generate(changed) returns other {
+    one.book.stations == other.book.stations
+  }
+}
+
+pub proof fn seed_fixes_entrants_contacts(request: Request, changed: Request) {
+  require changed.seed == request.seed, changed.stations == request.stations
+  require changed.contacts == request.contacts, changed.category == request.category
+  claim if generate(request) returns one and generate(changed) returns other {
+    one.entrants_contacts == other.entrants_contacts
   }
 }
 
