@@ -147,15 +147,16 @@ fn who_errs(book: Logbook, contact: Contact, edit rng: random.Rng) -> Size {
 // Whether the latest line's serial was also sent in a contact that was left out.
 fn is_resending(log: [Line]) -> Bool { log.size >= 2 and not log[log.size - 2].is_logged }
 
-// Counts the sent logs in which this contact could have a fault.
-fn logs_for_faults(stations: [Station], contact: Contact) -> Int {
-  claim (result >= 1) == can_take_a_fault(stations, contact.runner, contact.caller)
-  claim (result >= 2) == are_senders(stations, contact.runner, contact.caller)
+// What a fault needs of its contact. One that can be left out can take any other fault too.
+type Need = take_a_fault | be_left_out
+
+fn is_able_to(need: Need, stations: [Station], contact: Contact) -> Bool {
+  claim result == meets(need, stations, contact)
 
   match (stations[contact.runner].role, stations[contact.caller].role) {
-    (:unique, _) | (_, :unique) | (:no_log, :no_log) => 0
-    (:sends_log, :no_log) | (:no_log, :sends_log) => 1
-    (:sends_log, :sends_log) => 2
+    (:unique, _) | (_, :unique) | (:no_log, :no_log) => false
+    (:sends_log, :no_log) | (:no_log, :sends_log) => need is :take_a_fault
+    (:sends_log, :sends_log) => true
   }
 }
 
@@ -187,31 +188,73 @@ fn plan(
   claim if succeeds and has_no_repeat(contacts) { keeps_faults_apart(contacts, result) }
   claim if succeeds { is_in_order(result) and is_well_placed(stations, result) }
 
-  room = contacts.count(contact => logs_for_faults(stations, contact) >= 1)
-  room_for_not_in_log = contacts.count(contact => logs_for_faults(stations, contact) >= 2)
+  check_room(stations, contacts, counts)
+  var planned = contacts.map(contact => Planned { contact })
+  repeated = deal_faults(stations, edit planned, counts, edit rng)
+  add_dupes(proof_only(stations), contacts, repeated, edit planned, edit rng)
+
+  // The sort is stable, so a duplicate stays after the contact that it repeats.
+  planned.sort_by_int(item => item.contact.second)
+  planned
+}
+
+fn check_room(stations: [Station], contacts: [Contact], counts: Counts) {
+  claim fails == is_too_many(counts, stations, contacts)
+  claim if fails TooManyFaults(excess) {
+    excess.room == rules.room_for_faults(stations, contacts)
+      and excess.room_for_not_in_log == rules.room_for_not_in_log(stations, contacts)
+  }
+
+  room = contacts.count(contact => is_able_to(:take_a_fault, stations, contact))
+  room_for_not_in_log = contacts.count(contact => is_able_to(:be_left_out, stations, contact))
   if counts.total() > room or counts.not_in_log > room_for_not_in_log {
     fail TooManyFaults { room, room_for_not_in_log }
   }
+}
 
+// Gives each fault a contact of its own. It marks those that get a mistake, and returns the
+// positions of those that are to be repeated, which stay faultless themselves.
+fn deal_faults(
+  stations: [Station],
+  edit planned: List<Planned>,
+  counts: Counts,
+  edit rng: random.Rng,
+) -> List<Size> {
   // The kind that fewest contacts can take goes first, so that the others can't crowd it out.
-  var planned = contacts.map(contact => Planned { contact })
-  for at in draw_faultless(stations, planned, 2, counts.not_in_log, edit rng) {
-    planned[at].fault = :not_in_log
-  }
+  left_out = draw_faultless(stations, planned, :be_left_out, counts.not_in_log, edit rng)
+  for at in left_out { planned[at].fault = :not_in_log }
 
-  total = counts.total() - counts.not_in_log
-  chosen = draw_faultless(stations, planned, 1, total, edit rng)
-  (first_repeated, end_of_repeated) = (counts.misheard_calls, total - counts.wrong_serials)
-  for n, at in chosen {
-    if n < first_repeated { planned[at].fault = :misheard_call }
-    if n >= end_of_repeated { planned[at].fault = :wrong_serial }
-  }
+  // The other three share one draw. Cutting it in another order would change a seed's files.
+  others = counts.total() - counts.not_in_log
+  drawn = draw_faultless(stations, planned, :take_a_fault, others, edit rng)
+  misheard = drawn[..counts.misheard_calls]
+  repeated = drawn[misheard.size..misheard.size + counts.duplicates]
+  wrong_serials = drawn[misheard.size + repeated.size..]
+  for at in misheard { planned[at].fault = :misheard_call }
+  for at in wrong_serials { planned[at].fault = :wrong_serial }
+  repeated
+}
+
+// Adds a dupe of each contact in `repeated` to the end of the plan.
+fn add_dupes(
+  stations: ProofOnly<[Station]>,
+  contacts: [Contact],
+  repeated: [Size],
+  edit planned: List<Planned>,
+  edit rng: random.Rng,
+) {
+  proved require is_in_time_order(contacts), is_well_placed(stations, planned)
+  proved require planned.size == contacts.size, starts_with_contacts(planned, contacts)
+  proved require can_be_repeated(stations, planned, repeated)
+  claim planned.size == contacts.size + repeated.size and starts_with_contacts(planned, contacts)
+  claim is_well_placed(stations, planned)
+  claim every item in planned { is_true_or_dupe(contacts, item.contact) }
+  claim if has_no_repeat(contacts) { keeps_faults_apart(contacts, planned) }
 
   runs = runs_in(contacts)
-  repeated = chosen[first_repeated..end_of_repeated]
   for n, at in repeated {
     invariant planned.size == contacts.size + n
-    invariant every i, contact in contacts { planned[i].contact == contact }
+    invariant starts_with_contacts(planned, contacts)
     invariant every other in repeated { planned[other].fault is none }
     invariant every i in 0..n {
       planned[contacts.size + i].fault == :duplicate
@@ -225,25 +268,18 @@ fn plan(
     contact = repeat(proof_only(contacts), contacts[at], runs, edit rng)
     planned.push(Planned { contact, fault: :duplicate })
   }
-
-  // The sort is stable, so a duplicate stays after the contact that it repeats.
-  planned.sort_by_int(item => item.contact.second)
-  planned
 }
 
-// Draws the positions of contacts that have no fault yet, and could have one in that many logs.
+// Draws the positions of contacts that have no fault yet, and meet the need.
 fn draw_faultless(
   stations: [Station],
   planned: [Planned],
-  least_logs: Int,
+  need: Need,
   count: Size,
   edit rng: random.Rng,
 ) -> List<Size> {
-  require 1 <= least_logs <= 2
-  claim result.size == min(count, planned.count(item => is_free(stations, item, least_logs)))
-  claim every at in result {
-    at < planned.size and is_free(stations, planned[at], least_logs)
-  }
+  claim result.size == min(count, planned.count(item => is_free(stations, item, need)))
+  claim every at in result { at < planned.size and is_free(stations, planned[at], need) }
 
   claim every i in 0..result.size {
     every j in 0..i { result[i] != result[j] }
@@ -251,16 +287,14 @@ fn draw_faultless(
 
   var suitable = List<Size>()
   for at, item in planned {
-    invariant suitable.size == planned[..at].count(done => is_free(stations, done, least_logs))
+    invariant suitable.size == planned[..at].count(done => is_free(stations, done, need))
     invariant every i, found in suitable {
       found < at
-        and is_free(stations, planned[found], least_logs)
+        and is_free(stations, planned[found], need)
         and every j in 0..i { suitable[j] < found }
     }
 
-    if item.fault is none and logs_for_faults(stations, item.contact) >= least_logs {
-      suitable.push(at)
-    }
+    if item.fault is none and is_able_to(need, stations, item.contact) { suitable.push(at) }
   }
 
   rng.sample(suitable, count)

@@ -28,14 +28,28 @@ spec fn is_well_placed(stations: [Station], schedule: [Planned]) -> Bool {
   }
 }
 
-spec fn is_free(stations: [Station], item: Planned, least_logs: Int) -> Bool {
-  (runner, caller) = (item.contact.runner, item.contact.caller)
-  item.fault is none
-    and if least_logs == 2 {
-      are_senders(stations, runner, caller)
-    } else {
-      can_take_a_fault(stations, runner, caller)
-    }
+spec fn meets(need: Need, stations: [Station], contact: Contact) -> Bool {
+  match need {
+    :take_a_fault => can_take_a_fault(stations, contact.runner, contact.caller)
+    :be_left_out => are_senders(stations, contact.runner, contact.caller)
+  }
+}
+
+spec fn is_free(stations: [Station], item: Planned, need: Need) -> Bool {
+  item.fault is none and meets(need, stations, item.contact)
+}
+
+spec fn starts_with_contacts(planned: [Planned], contacts: [Contact]) -> Bool {
+  contacts.size <= planned.size and every i, contact in contacts { planned[i].contact == contact }
+}
+
+// The positions are all different, and each has a contact that's free to take a fault.
+spec fn can_be_repeated(stations: [Station], planned: [Planned], positions: [Size]) -> Bool {
+  every i, at in positions {
+    at < planned.size
+      and is_free(stations, planned[at], :take_a_fault)
+      and every j in 0..i { positions[j] != at }
+  }
 }
 
 spec fn is_in_order(schedule: [Planned]) -> Bool {
