@@ -1,7 +1,6 @@
-import time
 import ./bands { Channel }
+import ./samples { saturday }
 
-const saturday = time.Date { year: 2027, month: 1, day: 9 }
 const station = Station { call: "DL1AAA", activity: 3, clock_error: 0 }
 
 test "a log has a header, a line for each contact that's logged, and an end" {

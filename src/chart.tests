@@ -1,10 +1,8 @@
-import time
 import ./bands { Channel }
 import ./contacts { Contact }
+import ./samples { saturday }
 import ./stations { Station }
 import ./traffic { Second }
-
-const saturday = time.Date { year: 2027, month: 1, day: 9 }
 
 fn book_of(contacts: [(Second, Band)]) -> Logbook {
   var book = Logbook.new([

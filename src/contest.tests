@@ -1,9 +1,9 @@
 // A plain log checker, written from the spec. It sees only the text of the logs, and has to arrive
 // at the same key. Unlike a user's, it's also shown the logs that aren't sent.
-import time
 import ./bands { Band }
 import ./cabrillo
 import ./logbook { Line }
+import ./samples { saturday }
 
 // A QSO line's words.
 data Qso {
@@ -139,8 +139,6 @@ fn meeting_in(row: Str) -> Text {
   [own, _, _, _, band, mode, call, ..] = row.split(',').list() else panic("not a row")
   "{band} {mode} {[own, call].sorted().join(" ")}"
 }
-
-const saturday = time.Date { year: 2027, month: 1, day: 9 }
 
 fn log_texts(made: Contest) -> List<Text> {
   List.filled_by(made.book.logs.size, id => {

@@ -1,4 +1,5 @@
 import ./bands { Mode }
+import ./samples { contact_at }
 
 // M5N and N5M are both easily heard as M5M, which is a station, and as N5N, which is not.
 test "a misheard call is nobody's call, and never makes a duplicate" (seed: u64) {
@@ -12,12 +13,6 @@ test "a misheard call is nobody's call, and never makes a duplicate" (seed: u64)
   book = log_with_faults(stations, contacts, Counts { misheard_calls: 3 }, seed)
   expect book.logs.sum(log => log.count(line => not calls.has(line.call))) == 3
   expect Set.of(book.logs[0].map(line => line.call)).size == 3
-}
-
-const twenty_cw = Channel { band: :m20, mode: :cw }
-
-fn contact_at(second: Int, kilohertz: Int, runner: Size, caller: Size) -> Contact {
-  Contact { second, channel: twenty_cw, kilohertz, runner, caller }
 }
 
 fn five_stations() -> List<Station> {
@@ -72,7 +67,7 @@ test "a dupe comes at once if the runner never holds a frequency on that band an
     contact_at(200, 14020, 2, 0),
     contact_at(300, 14030, 1, 2),
     Contact { ..contact_at(400, 14200, 0, 3), channel: Channel { band: :m20, mode: :phone } },
-    Contact { ..contact_at(500, 7010, 0, 4), channel: Channel { band: :m40, mode: :cw } },
+    contact_at(500, 7010, 0, 4),
   ]
 
   expect occasions_of_first_dupe(contacts) == [(100, 14010)]

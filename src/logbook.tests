@@ -1,4 +1,4 @@
-const twenty_cw = Channel { band: :m20, mode: :cw }
+import ./samples { contact_at }
 
 fn three_stations() -> Logbook {
   Logbook.new([
@@ -6,10 +6,6 @@ fn three_stations() -> Logbook {
     Station { call: "G4BB", activity: 1, clock_error: 59 },
     Station { call: "OK1CC", activity: 1, clock_error: 30 },
   ])
-}
-
-fn contact_at(second: Int, runner: Size, caller: Size) -> Contact {
-  Contact { second, channel: twenty_cw, kilohertz: 14025, runner, caller }
 }
 
 fn Logbook.summary(self, id: Size) -> List<Text> {
@@ -20,8 +16,8 @@ fn Logbook.summary(self, id: Size) -> List<Text> {
 
 test "each station logs the other's call and serial, by its own clock" {
   var book = three_stations()
-  book.record(contact_at(1, 0, 1))
-  book.record(contact_at(125, 2, 0))
+  book.record(contact_at(1, 14025, 0, 1))
+  book.record(contact_at(125, 14025, 2, 0))
   expect book.summary(0) == ["0 1 G4BB 1", "2 2 OK1CC 1"]
   expect book.summary(1) == ["1 1 DL1AA 1"]
   expect book.summary(2) == ["2 1 DL1AA 2"]
@@ -29,16 +25,16 @@ test "each station logs the other's call and serial, by its own clock" {
 
 test "the fastest clock logs the latest contact in the contest's last minute" {
   var book = three_stations()
-  book.record(contact_at(2879 * 60 - 1, 0, 1))
+  book.record(contact_at(2879 * 60 - 1, 14025, 0, 1))
   expect book.summary(1) == ["2879 1 DL1AA 1"]
 }
 
 test "a station that leaves a contact out sends that serial again" {
   var book = three_stations()
-  book.record(contact_at(0, 0, 1))
+  book.record(contact_at(0, 14025, 0, 1))
   book.leave_out_last(0)
-  book.record(contact_at(60, 0, 2))
-  book.record(contact_at(120, 1, 0))
+  book.record(contact_at(60, 14025, 0, 2))
+  book.record(contact_at(120, 14025, 1, 0))
   expect book.summary(0) == ["1 1 OK1CC 1", "2 2 G4BB 2"]
   expect book.summary(1) == ["0 1 DL1AA 1", "2 2 DL1AA 2"]
   expect book.summary(2) == ["1 1 DL1AA 1"]

@@ -12,6 +12,8 @@ pub fn refusal(exit_code: Int, message: Str) -> CommandResult {
   CommandResult { exit_code, stderr: "contestgen: {message}\n" }
 }
 
+fn saved_text(path: Str) -> Text { read_file(path) else panic("the file wasn't saved") }
+
 pub fn all_names() -> List<Text> {
   main_host().run_function(() => io.walk(".", _ => true).map(entry => entry.name))
 }
@@ -22,19 +24,17 @@ test "saves a log for each station, on the weekend that's asked for" with scenar
       stdout: "2 logs, 2 contacts, 0 dupes, 0 misheard calls, 0 wrong serials\n",
     }
 
-    expect (read_file("out/logs/G4NR.log") else "").contains(
-      "QSO:  7011 CW 2028-02-26 1308 G4NR          599 001    OH2HLX        599 001\n"
-    )
-    expect (read_file("out/logs/OH2HLX.log") else "").contains(
-      "QSO:  7011 CW 2028-02-26 1308 OH2HLX        599 001    G4NR          599 001\n"
-    )
+    expect saved_text("out/logs/G4NR.log")
+      .contains("QSO:  7011 CW 2028-02-26 1308 G4NR          599 001    OH2HLX        599 001\n")
+    expect saved_text("out/logs/OH2HLX.log")
+      .contains("QSO:  7011 CW 2028-02-26 1308 OH2HLX        599 001    G4NR          599 001\n")
   })
 }
 
 test "saves a chart of the rates" with scenarios {
   with_tool(() => {
     expect run_command("out --stations 5").exit_code == 0
-    expect (read_file("out/rates.svg") else "").contains("5 stations, 20 contacts")
+    expect saved_text("out/rates.svg").contains("5 stations, 20 contacts")
   })
 }
 
@@ -76,7 +76,7 @@ test "a mistake can't be checked if the other station sent no log, but a dupe ca
   (option, ending) = each(("--misheard", ",no"), ("--wrong-serials", ",no"), ("--dupes", ",yes"))
   with_tool(() => {
     expect run_command("out --stations 2 --no-log 1 {option} 1").exit_code == 0
-    rows = (read_file("out/key.csv") else "").lines()
+    rows = saved_text("out/key.csv").lines()
     expect rows.size == 2 and rows[1].ends_with(ending)
   })
 }
@@ -84,8 +84,8 @@ test "a mistake can't be checked if the other station sent no log, but a dupe ca
 test "the key and the chart have the weekend that's asked for" with scenarios {
   with_tool(() => {
     expect run_command("out --stations 2 --misheard 1 --date 2028-02-26").exit_code == 0
-    expect (read_file("out/key.csv") else "").contains(",2028-02-26,1308,")
-    expect (read_file("out/rates.svg") else "").contains("Sunday 2028-02-27")
+    expect saved_text("out/key.csv").contains(",2028-02-26,1308,")
+    expect saved_text("out/rates.svg").contains("Sunday 2028-02-27")
   })
 }
 
@@ -129,7 +129,7 @@ test "a unique is in a log and in the chart, but not in the summary's contacts" 
     logs = ["G4NR", "OH2HLX"].filter_map(call => read_file("out/logs/{call}.log"))
     expect logs.map(log => log.count("QSO:")) == [4]
 
-    chart_text = read_file("out/rates.svg") else ""
+    chart_text = saved_text("out/rates.svg")
     expect chart_text.contains("3 stations, 4 contacts") and chart_text.contains("logged or not")
   })
 }
@@ -138,7 +138,7 @@ test "a station stays on its band while it works a unique on another" with scena
   with_tool(() => {
     expect run_command("out --stations 3 --contacts 2 --uniques 8").stdout
       == "3 logs, 2 contacts, 0 dupes, 0 misheard calls, 0 wrong serials, 8 uniques\n"
-    expect (read_file("out/logs/G4NR.log") else "").contains(
+    expect saved_text("out/logs/G4NR.log").contains(
       "QSO: 28525 PH 2027-01-09 1353 G4NR          59  002    OH2HLX        59  002\n"
         + "QSO: 21196 PH 2027-01-09 1602 G4NR          59  003    DL1PS         59  001\n"
         + "QSO: 28525 PH 2027-01-10 1157 G4NR          59  004    DK6ORN        59  001\n"
@@ -152,8 +152,8 @@ test "the key lists the line that remains of a contact that's not in log" with s
       == "2 logs, 2 contacts, 0 dupes, 0 misheard calls, 0 wrong serials, 1 not in log\n"
     expect read_file("out/key.csv")
       == key_header + "G4NR,001,2027-01-09,1308,40m,CW,OH2HLX,not_in_log,,,,yes\n"
-    expect not (read_file("out/logs/OH2HLX.log") else "1308").contains("1308")
-    expect (read_file("out/rates.svg") else "").contains("2 stations, 2 contacts")
+    expect not saved_text("out/logs/OH2HLX.log").contains("1308")
+    expect saved_text("out/rates.svg").contains("2 stations, 2 contacts")
   })
 }
 
@@ -218,7 +218,7 @@ test "a CW or a phone contest has that mode in its headers, lines and key" with 
   with_tool(() => {
     expect run_command("out --stations 2 --misheard 1 --mode {mode}").stdout
       == "2 logs, 1 contact, 0 dupes, 1 misheard call, 0 wrong serials\n"
-    log = (read_file("out/logs/G4NR.log") else "").lines()
+    log = saved_text("out/logs/G4NR.log").lines()
     expect log.filter(text => text.starts_with("QSO:")) == [line]
     expect log.has("CATEGORY-MODE: {header}")
     expect read_file("out/key.csv")

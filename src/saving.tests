@@ -3,11 +3,11 @@ import server/scenarios {
   CommandResult, check_all_or_nothing, check_concurrent, main_host, read_file, run_command,
 }
 import system { FakeDisk }
-import time
 import unix { FakeProcess }
 import ./contest { Request }
 import ./faults { Counts }
 import ./main { all_names, key_header, refusal, with_tool }
+import ./samples { saturday }
 
 const staff = 50
 const saved_files: List<Text> = ["key.csv", "logs/G4NR.log", "logs/OH2HLX.log", "rates.svg"]
@@ -32,7 +32,7 @@ fn group_and_mode(path: Path) -> (Int, Int) {
 
 fn save_small_contest(folder: Path) {
   made = contest.generate(Request { seed: 1, stations: 2, contacts: 2, faults: Counts {} })
-  replace_folder(folder, made, time.Date { year: 2027, month: 1, day: 9 })
+  replace_folder(folder, made, saturday)
 }
 
 // Takes the group and the mode that `out` had before the save.
@@ -52,8 +52,7 @@ fn expect_shared_as_before(group: Int, mode: Int, umask: Int = 0o22) {
 
 test "leaves a folder that's in use alone" with scenarios {
   with_tool(() => {
-    expect run_command("taken --stations 2")
-      == refusal(1, "can't save \"taken\": it has to be a new or empty folder")
+    expect run_command("taken --stations 2") == refusal(1, "can't save \"taken\": {not_empty}")
     expect run_command(". --stations 2")
       == refusal(1, "can't save \".\": name a folder other than the current one")
     expect read_file("taken/notes") == "mine"
@@ -74,19 +73,6 @@ test "a second run leaves the first one's contest alone" with scenarios {
   })
 }
 
-test "an empty folder that's refused is refused for the real reason" with scenarios {
-  (folder, reason) = each(("theirs", not_yours), ("link", linked))
-  with_tool(() => {
-    main_host().run_function(() => {
-      make_empty_folder("theirs", 0o777, user: 7)
-      make_empty_folder("mine", 0o755)
-      file_details.make_symlink("mine", "link")
-    })
-
-    expect run_command("{folder} --stations 2") == refusal(1, "can't save \"{folder}\": {reason}")
-  })
-}
-
 test "whatever has the folder's name, a refusal gives the reason, and changes nothing"
     with scenarios {
   occupant = each(Occupant.all)
@@ -103,7 +89,7 @@ test "whatever has the folder's name, a refusal gives the reason, and changes no
       match occupant {
         :nothing => {}
         :file => io.save("place", "mine")
-        :empty_folder => io.make_folders("place")
+        :empty_folder => make_empty_folder("place", each(0o755, 0o777))
         :folder_with_file => io.rename("taken", "place")
         :folder_with_hidden_folder => io.make_folders("place/.hidden")
       }

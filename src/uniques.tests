@@ -1,3 +1,4 @@
+import ./samples { contact_at }
 import ./stations as entries
 
 // Stations 0 to 3 send logs, 4 and 5 don't, and the rest are uniques.
@@ -5,11 +6,6 @@ fn field(unique_count: Size) -> List<Station> {
   var entrants = entries.enter(6, 1)
   for id in 4..6 { entrants[id].role = :no_log }
   entries.add_uniques(entrants, unique_count, 2)
-}
-
-fn contact_at(second: Int, kilohertz: Int, runner: Size, caller: Size) -> Contact {
-  band: Band = if kilohertz < 14000 { :m40 } else { :m20 }
-  Contact { second, channel: Channel { band, mode: :cw }, kilohertz, runner, caller }
 }
 
 // Returns the station and the frequency that a unique gets on 20m, at second 100.
