@@ -23,13 +23,13 @@ pub spec fn is_repeat(a: Contact, b: Contact) -> Bool {
       or (a.runner == b.caller and a.caller == b.runner))
 }
 
-pub spec fn has_no_repeat(contacts: [Contact]) -> Bool {
+pub spec fn has_no_dupe(contacts: [Contact]) -> Bool {
   every i in 0..contacts.size {
     every j in 0..i { not is_repeat(contacts[i], contacts[j]) }
   }
 }
 
-pub spec fn is_in_time_order(contacts: [Contact]) -> Bool {
+pub spec fn are_contacts_in_time_order(contacts: [Contact]) -> Bool {
   every i in 0..contacts.size {
     every j in 0..i { contacts[j].second <= contacts[i].second }
   }
@@ -48,7 +48,7 @@ pub fn arrange(
   seed: u64,
 ) -> List<Contact> {
   // No two stations meet twice on the same band and mode.
-  claim has_no_repeat(result)
+  claim has_no_dupe(result)
 
   // Each contact keeps the time and band that were drawn for it.
   claim result.size == slots.size

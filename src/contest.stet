@@ -37,11 +37,11 @@ pub type Contest {
 
   // No true contact repeats another. Each has a line in both logs, which have nothing else but
   // dupes.
-  claim contacts.has_no_repeat(@true_contacts)
+  claim contacts.has_no_dupe(@true_contacts)
   claim rules.has_every_contact(@book, @true_contacts)
   claim rules.has_no_other_line(@book, @true_contacts)
   claim rules.has_dupes_on_time(@book, @true_contacts)
-  claim rules.is_in_order_of_time(@book)
+  claim rules.has_logs_in_time_order(@book)
   claim every contact in @entrants_contacts { @true_contacts.has(contact) }
   claim rules.has_one_contact_per_unique(@book)
 

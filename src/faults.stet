@@ -3,7 +3,7 @@ part proofs/faults
 
 import random
 import ./bands { Channel }
-import ./contacts { Contact, has_no_repeat, is_in_time_order, is_repeat }
+import ./contacts { Contact, are_contacts_in_time_order, has_no_dupe, is_repeat }
 import ./logbook { Line, Logbook }
 import ./miscopy
 import ./rules {
@@ -53,7 +53,7 @@ pub fn log_with_faults(
   counts: Counts,
   seed: u64,
 ) -> Logbook {
-  proved require is_in_time_order(contacts)
+  proved require are_contacts_in_time_order(contacts)
   claim fails == is_too_many(counts, stations, contacts)
   claim if fails TooManyFaults(excess) {
     excess.room == rules.room_for_faults(stations, contacts)
@@ -67,11 +67,11 @@ pub fn log_with_faults(
 
   claim if succeeds { rules.has_every_contact(result, contacts) }
   claim if succeeds { rules.has_no_other_line(result, contacts) }
-  claim if succeeds { rules.is_in_order_of_time(result) }
+  claim if succeeds { rules.has_logs_in_time_order(result) }
   claim if succeeds { rules.has_no_borrowed_call(result) }
-  claim if succeeds and has_no_repeat(contacts) { rules.has_one_fault_per_contact(result) }
-  claim if succeeds and has_no_repeat(contacts) { rules.has_dupes_on_time(result, contacts) }
-  claim if succeeds and has_no_repeat(contacts) { rules.has_faults_only_in_sent_logs(result) }
+  claim if succeeds and has_no_dupe(contacts) { rules.has_one_fault_per_contact(result) }
+  claim if succeeds and has_no_dupe(contacts) { rules.has_dupes_on_time(result, contacts) }
+  claim if succeeds and has_no_dupe(contacts) { rules.has_faults_only_in_sent_logs(result) }
   claim if succeeds and have_different_calls(stations) { rules.has_no_false_dupe(result) }
 
   var rng = random.new(seed)
@@ -167,7 +167,7 @@ fn plan(
   counts: Counts,
   edit rng: random.Rng,
 ) -> List<Planned> {
-  proved require is_in_time_order(contacts)
+  proved require are_contacts_in_time_order(contacts)
   claim fails == is_too_many(counts, stations, contacts)
   claim if fails TooManyFaults(excess) {
     excess.room == rules.room_for_faults(stations, contacts)
@@ -185,8 +185,10 @@ fn plan(
     every item in result { is_true_or_dupe(contacts, item.contact) }
   }
 
-  claim if succeeds and has_no_repeat(contacts) { keeps_faults_apart(contacts, result) }
-  claim if succeeds { is_in_order(result) and is_well_placed(stations, result) }
+  claim if succeeds and has_no_dupe(contacts) { keeps_faults_apart(contacts, result) }
+  claim if succeeds {
+    is_schedule_in_time_order(result) and is_well_placed(stations, result)
+  }
 
   check_room(stations, contacts, counts)
   var planned = contacts.map(contact => Planned { contact })
@@ -243,13 +245,13 @@ fn add_dupes(
   edit planned: List<Planned>,
   edit rng: random.Rng,
 ) {
-  proved require is_in_time_order(contacts), is_well_placed(stations, planned)
+  proved require are_contacts_in_time_order(contacts), is_well_placed(stations, planned)
   proved require planned.size == contacts.size, starts_with_contacts(planned, contacts)
   proved require can_be_repeated(stations, planned, repeated)
   claim planned.size == contacts.size + repeated.size and starts_with_contacts(planned, contacts)
   claim is_well_placed(stations, planned)
   claim every item in planned { is_true_or_dupe(contacts, item.contact) }
-  claim if has_no_repeat(contacts) { keeps_faults_apart(contacts, planned) }
+  claim if has_no_dupe(contacts) { keeps_faults_apart(contacts, planned) }
 
   runs = runs_in(contacts)
   for n, at in repeated {
@@ -263,7 +265,7 @@ fn add_dupes(
 
     invariant is_well_placed(stations, planned)
     invariant every item in planned { is_true_or_dupe(contacts, item.contact) }
-    invariant if has_no_repeat(contacts) { keeps_faults_apart(contacts, planned) }
+    invariant if has_no_dupe(contacts) { keeps_faults_apart(contacts, planned) }
 
     contact = repeat(proof_only(contacts), contacts[at], runs, edit rng)
     planned.push(Planned { contact, fault: :duplicate })
@@ -304,7 +306,7 @@ fn draw_faultless(
 type Runs = Map<(Size, Channel), List<Contact>>
 
 fn runs_in(contacts: [Contact]) -> Runs {
-  proved require is_in_time_order(contacts)
+  proved require are_contacts_in_time_order(contacts)
   claim are_runs_in(contacts, result)
 
   var runs = Runs()

@@ -29,7 +29,7 @@ spec fn was_worked(log: [Line], end: Int, call: Str, channel: Channel) -> Bool {
   }
 }
 
-spec fn has_no_repeat(findings: [Finding]) -> Bool {
+spec fn has_no_row_twice(findings: [Finding]) -> Bool {
   every i in 0..findings.size {
     every j in 0..i { findings[i] != findings[j] }
   }
@@ -37,7 +37,7 @@ spec fn has_no_repeat(findings: [Finding]) -> Bool {
 
 // Every fault in the log is listed once if the log is sent, and nothing else is.
 spec fn lists_faults_of(book: Logbook, id: Int, findings: [Finding]) -> Bool {
-  has_no_repeat(findings) and every at: Size, fault: Fault {
+  has_no_row_twice(findings) and every at: Size, fault: Fault {
     findings.has(Finding { at, fault }) == has_fault(book, id, at, fault)
   }
 }
@@ -81,7 +81,7 @@ pub fn findings_in(book: Logbook, id: Size) -> List<Finding> {
       findings.has(Finding { at: done, fault }) == (done < at and has_fault(book, id, done, fault))
     }
 
-    invariant has_no_repeat(findings)
+    invariant has_no_row_twice(findings)
 
     if not line.is_logged { continue }
     if worked.has((line.call, line.channel)) { findings.push(Finding { at, fault: :duplicate }) }

@@ -30,7 +30,7 @@ pub spec fn has_no_other_line(book: Logbook, contacts: [Contact]) -> Bool {
   }
 }
 
-pub spec fn is_in_order_of_time(book: Logbook) -> Bool {
+pub spec fn has_logs_in_time_order(book: Logbook) -> Bool {
   every log in book.logs {
     every at in 1..log.size { log[at - 1].minute <= log[at].minute }
   }
@@ -116,7 +116,8 @@ pub spec fn is_sender(stations: [Station], id: Int) -> Bool {
   stations.get(id) is some(station) and station.role is :sends_log
 }
 
-// Whether a contact between these two stations can.
+// A contact between two stations can take a fault if at least one of them sends a log, where the
+// fault will show, and neither is a unique.
 pub spec fn can_take_a_fault(stations: [Station], a: Int, b: Int) -> Bool {
   (is_sender(stations, a) or is_sender(stations, b))
     and not is_unique(stations, a)

@@ -1,7 +1,7 @@
 // Finds each unique its one contact. It goes by the entrants' contacts, and changes none of them.
 import random
 import ./bands { Band, Channel, ModeCategory }
-import ./contacts { Contact, are_on_allowed_modes, has_no_repeat, is_in_time_order }
+import ./contacts { Contact, are_contacts_in_time_order, are_on_allowed_modes, has_no_dupe }
 import ./operators { draw_mode }
 import ./rules { is_sender, is_unique }
 import ./stations { Station }
@@ -33,16 +33,16 @@ pub fn add_contacts(
   category: ModeCategory,
   seed: u64,
 ) -> List<Contact> {
-  proved require is_in_time_order(contacts)
+  proved require are_contacts_in_time_order(contacts)
   proved require ends_with_uniques(stations, slots.size)
   proved require every contact in contacts {
     max(contact.runner, contact.caller) < stations.size - slots.size
       and contact.channel.band.has(contact.kilohertz)
   }
 
-  claim result.size == contacts.size + slots.size and is_in_time_order(result)
+  claim result.size == contacts.size + slots.size and are_contacts_in_time_order(result)
   claim every contact in contacts { result.has(contact) }
-  claim if has_no_repeat(contacts) { has_no_repeat(result) }
+  claim if has_no_dupe(contacts) { has_no_dupe(result) }
   claim gives_each_one_contact(stations, result)
   claim if are_on_allowed_modes(contacts, category) { are_on_allowed_modes(result, category) }
   claim every contact in result { contact.channel.band.has(contact.kilohertz) }
@@ -113,7 +113,7 @@ fn arrange(
     }
 
     // If nobody is on the band, someone is called to it, so that the rate follows the opening.
-    runner = seen.last_to_arrive(slot.band) else rng.choice(senders) else panic("one sends a log")
+    runner = seen.last_seen_on(slot.band) else rng.choice(senders) else panic("one sends a log")
     spot = seen.spot_of(runner, slot.band, category, edit rng)
     added.push(Contact {
       second: slot.second,
@@ -133,9 +133,9 @@ data Spot { channel: Channel, kilohertz: Int }
 // Where stations have made their contacts so far. One with a unique moves nobody, and changing that
 // would change the files that a seed gives.
 type Sightings {
-  places: Map<Size, Place> = Map(),          // Where each station made its latest.
-  arrivals: Map<Place, List<Size>> = Map(),  // In order of time. Some may have left since.
-  spots: Map<(Size, Band), Spot> = Map(),    // Each station's latest frequency on each band.
+  places: Map<Size, Place> = Map(),         // Where each station made its latest.
+  seen_at: Map<Place, List<Size>> = Map(),  // Who made contacts there, in order. Some have left.
+  spots: Map<(Size, Band), Spot> = Map(),   // Each station's latest frequency on each band.
 }
   claim every key, spot in @spots { spot.channel.band == key.1 and key.1.has(spot.kilohertz) }
 
@@ -152,20 +152,21 @@ fn Sightings.note(edit self, id: Size, contact: Contact) {
 
   place = Place { band: contact.channel.band, is_runner: id == contact.runner }
   @places[id] = place
-  @arrivals.get_or_insert(place, []).push(id)
+  @seen_at.get_or_insert(place, []).push(id)
   @spots[(id, place.band)] = Spot { channel: contact.channel, kilohertz: contact.kilohertz }
 }
 
-// Returns a station that's still on the band, and if possible one that holds its own frequency.
-fn Sightings.last_to_arrive(edit self, band: Band) -> Size? {
+// Of the stations that are still on the band, returns the one whose contact there is the latest.
+// Any that holds its own frequency comes before those that answered a call.
+fn Sightings.last_seen_on(edit self, band: Band) -> Size? {
   claim if result is some(id) { @places.has(id) }
 
   for is_runner in [true, false] {
     place = Place { band, is_runner }
-    edit arrivals = @arrivals.get(place) else continue
-    while arrivals.last() is some(id) {
+    edit seen = @seen_at.get(place) else continue
+    while seen.last() is some(id) {
       if @places.get(id) == place { return id }
-      _ = arrivals.pop()
+      _ = seen.pop()
     }
   }
 

@@ -52,7 +52,7 @@ spec fn can_be_repeated(stations: [Station], planned: [Planned], positions: [Siz
   }
 }
 
-spec fn is_in_order(schedule: [Planned]) -> Bool {
+spec fn is_schedule_in_time_order(schedule: [Planned]) -> Bool {
   every i in 0..schedule.size {
     every j in 0..i { schedule[j].contact.second <= schedule[i].contact.second }
   }
@@ -64,7 +64,7 @@ spec fn are_runs_in(contacts: [Contact], runs: Runs) -> Bool {
     runs.get((contact.runner, contact.channel)) is some(run) and run.has(contact)
   })
     and every key, run in runs {
-      is_in_time_order(run) and every contact in run {
+      are_contacts_in_time_order(run) and every contact in run {
         contacts.has(contact) and (contact.runner, contact.channel) == key
       }
     }
@@ -164,10 +164,10 @@ proof fn contacts_reach_the_logs(book: Logbook, schedule: [Planned], contacts: [
   }
 
   require every item in schedule { is_true_or_dupe(contacts, item.contact) }
-  require is_in_order(schedule)
+  require is_schedule_in_time_order(schedule)
   claim rules.has_every_contact(book, contacts)
   claim rules.has_no_other_line(book, contacts)
-  claim rules.is_in_order_of_time(book)
+  claim rules.has_logs_in_time_order(book)
 }
 
 proof fn mistakes_follow_the_plan(book: Logbook, schedule: [Planned]) {
@@ -201,7 +201,7 @@ proof fn faults_stay_apart(book: Logbook, schedule: [Planned], contacts: [Contac
 }
 
 proof fn dupes_are_on_time(book: Logbook, schedule: [Planned], contacts: [Contact]) {
-  require has_recorded(book, schedule), is_in_order(schedule)
+  require has_recorded(book, schedule), is_schedule_in_time_order(schedule)
   claim if keeps_faults_apart(contacts, schedule) { rules.has_dupes_on_time(book, contacts) }
 }
 
