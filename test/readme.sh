@@ -1,9 +1,12 @@
 #!/bin/sh
-# Runs README.md's example on the built program, $PROGRAM, and checks the key rows that it shows.
+# Runs README.md's examples on the built program, $PROGRAM, and checks the summaries and the key rows
+# that it shows.
 set -eu
 
 readme="$(dirname "$0")/../README.md"
-"$PROGRAM" faulty $(sed -n 's|^    tmp/main faulty ||p' "$readme")
+sed -n 's|^    \$ tmp/main ||p' "$readme" > examples
+while read -r arguments; do "$PROGRAM" $arguments; done < examples > summaries
+sed -n '\|^    \$ tmp/main |{n;s/^    //p;}' "$readme" | diff - summaries
 
-sed -n '/^      log,serial,/,/^$/s/^      //p' "$readme" > shown.csv
+sed -n '/^    log,serial,/,/^$/s/^    //p' "$readme" > shown.csv
 head -n 4 faulty/key.csv | diff shown.csv -
